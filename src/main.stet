@@ -2,6 +2,8 @@
 import cli
 import io
 import system
+import ./board { Board, Illegal }
+import ./notation
 import ./rules { Capacity, Group, Rules }
 
 // Solves a game of dots and curves. Each DOTS is a capacity, such as 4, or a count and a capacity,
@@ -9,11 +11,12 @@ import ./rules { Capacity, Group, Rules }
 data Options {
   dots: Operands,
   new_dot: Capacity = 3,  // the capacity of the dot that's added on each curve
+  play: List<Text>,       // make this move first, such as 1-2 or 1-1/2,3. Repeat it for more
 }
 
 type Operands = List<Text> where it.size > 0
 
-Options is cli.Cli { dots as "DOTS" }
+Options is cli.Cli { dots as "DOTS", play as "-p --play MOVE" }
 
 type Refused { message: Text }
 
@@ -27,9 +30,25 @@ fn read_rules(options: Options) -> Rules {
   Rules.new(groups, options.new_dot) catch e { fail Refused { message: e.message } }
 }
 
+fn read_board(options: Options) -> Board {
+  var board = Board.new(read_rules(options))
+  for index, text in options.play {
+    board.play(notation.parse_move(board, text)) catch e {
+      reason = match e {
+        notation.Unreadable(problem) => problem.message
+        Illegal(problem) => problem.message
+      }
+
+      fail Refused { message: "move {index + 1}, {text}: {reason}" }
+    }
+  }
+
+  board
+}
+
 fn run(options: Options) {
-  rules = read_rules(options)
-  Console.print("Dots: {rules.groups.sum(group => Int(group.count))}")
+  board = read_board(options)
+  Console.print(notation.board_text(board))
 }
 
 fn main() -> u8 {

@@ -1,0 +1,83 @@
+// How a person writes places and moves, and reads a board.
+//
+// Dots count from 1. A place is named by its dot, as in 4, and if the dot has several, by a second
+// number too, as in 4.2. A move is two places and any dots on the curve's left, as in 4.2-4.2/1,3.
+import ./board { Board, Move }
+
+pub table Unreadable | message: Str {
+  not_a_move         | "write a move as PLACE-PLACE or PLACE-PLACE/DOT,DOT"
+  unknown_dot        | "there's no such dot"
+  unknown_place      | "that dot has no such place"
+  ambiguous_place    | "that dot has several places, so say which, as in 4.1"
+}
+
+pub fn parse_move(board: Board, text: Str) -> Move {
+  (curve, side) = text.cut('/')
+  (from, some(to)) = curve.cut('-') else fail Unreadable.not_a_move
+  var move = Move { from: parse_place(board, from), to: parse_place(board, to) }
+  if side is some(dots) {
+    move.left = dots.split(',').map(dot => parse_dot(board, dot))
+  }
+
+  move
+}
+
+pub fn move_text(board: Board, move: Move) -> Text {
+  names = place_names(board)
+  curve = "{names[move.from]}-{names[move.to]}"
+  if move.left.is_empty() { return curve }
+  "{curve}/{move.left.map(dot => "{dot + 1}").join(",")}"
+}
+
+// Lists each region's boundaries, and then what each dot has left.
+pub fn board_text(board: Board) -> Text {
+  names = place_names(board)
+  var text = ""
+  for region in 0..board.region_count {
+    text.add("Region {region + 1}:")
+    for boundary in board.boundaries(region) {
+      text.add(" ({boundary.map(place => names[place]).join(" ")})")
+    }
+
+    text.add("\n")
+  }
+
+  text.add("Free connections:")
+  for index, dot in board.dots { text.add(" {index + 1}={dot.free()}") }
+  text
+}
+
+fn parse_dot(board: Board, text: Str) -> Size {
+  number = text.parse_digits(10) else fail Unreadable.not_a_move
+  if number < 1 or number > board.dots.size { fail Unreadable.unknown_dot }
+  number - 1
+}
+
+fn parse_place(board: Board, text: Str) -> Size {
+  (dot, suffix) = text.cut('.')
+  places = places_by_dot(board)[parse_dot(board, dot)]
+  digits = suffix else {
+    [only] = places else fail Unreadable.ambiguous_place
+    return only
+  }
+
+  number = digits.parse_digits(10) else fail Unreadable.not_a_move
+  places.get(number - 1) else fail Unreadable.unknown_place
+}
+
+fn place_names(board: Board) -> List<Text> {
+  var names: List<Text> = List.filled(board.places.size, "")
+  for dot, places in places_by_dot(board) {
+    for index, place in places {
+      names[place] = if places.size == 1 { "{dot + 1}" } else { "{dot + 1}.{index + 1}" }
+    }
+  }
+
+  names
+}
+
+fn places_by_dot(board: Board) -> List<List<Size>> {
+  var places = List.filled(board.dots.size, List<Size>())
+  for index, place in board.places { places[place.dot].push(index) }
+  places
+}
