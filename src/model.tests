@@ -86,3 +86,23 @@ pub fn Game.in_order(self) -> Game {
 fn least_rotation(cycle: List<Int>) -> List<Int> {
   List.filled_by(cycle.size, at => cycle[at..].list() + cycle[..at].list()).sorted()[0]
 }
+
+// Returns the Sprague-Grundy value: the least number that isn't the value after some move.
+pub fn Game.value(self) -> Int {
+  var known = Map<Game, Int>()
+  @value_given(edit known)
+}
+
+fn Game.value_given(self, edit known: Map<Game, Int>) -> Int {
+  key = @in_order()
+  if known.get(key) is some(value) { return value }
+  value = least_missing(@successors().map(next => next.value_given(edit known)))
+  known[key] = value
+  value
+}
+
+pub fn least_missing(values: [Int]) -> Int {
+  var value = 0
+  while values.has(value) { value += 1 }
+  value
+}

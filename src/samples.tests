@@ -1,0 +1,89 @@
+// Positions for the tests, and conversions between them and the model's games.
+import random
+import ./model { Game }
+import ./position { Position }
+import ./simplify { Simplifier }
+
+// Reads a position such as "abac.d|bd". The dots are a, b, c and so on, a period ends a boundary,
+// and a bar ends a region. `free` has a digit for each dot's free connections.
+pub fn parse(shape: Str, free: Str) -> Position {
+  var position = Position { free: free.bytes.map(digit => Size(digit - '0')) }
+  for region in shape.split('|') {
+    for boundary in region.split('.') {
+      position.add_boundary(boundary.bytes.map(letter => Size(letter - 'a')))
+    }
+
+    position.end_region()
+  }
+
+  position
+}
+
+pub fn shape(position: Position) -> Text {
+  regions(position)
+    .map(region => region.map(dots => dots.map(dot => u8(dot + 97)).utf8_lossy()).join("."))
+    .join("|")
+}
+
+pub fn regions(position: Position) -> List<model.Region> {
+  List.filled_by(position.region_count(), region => {
+    first = position.first_boundary(region)
+    List.filled_by(position.boundary_limit(region) - first, offset => {
+      position.boundary(first + offset).map(dot => Int(dot))
+    })
+  })
+}
+
+pub fn of_game(game: Game) -> Position {
+  var position = Position {
+    free: List.filled_by(game.ends.size, dot => Size(game.capacities[dot] - game.ends[dot])),
+  }
+
+  for region in game.regions {
+    for boundary in region { position.add_boundary(boundary.map(dot => Size(dot))) }
+    position.end_region()
+  }
+
+  position
+}
+
+// The model has to know which dots have curves, so each is given one curve end that's already paid
+// for.
+pub fn to_game(position: Position, new_dot: Int) -> Game {
+  Game {
+    capacities: position.free.map(free => free + 1),
+    ends: List.filled(position.free.size, 1),
+    regions: regions(position),
+    new_dot,
+  }
+}
+
+// Starts with up to six dots of mixed capacities, and plays at random until there are at most
+// `max_free` free connections in reach.
+pub fn random_game(seed: u64, max_free: Int) -> Game {
+  var rng = random.new(seed)
+  capacities = List.filled_by(rng.below(5) + 2, _ => [3, 3, 3, 3, 0, 1, 2, 4, 5, 6][rng.below(10)])
+  var game = model.start(capacities, if rng.below(4) == 0 { 2 } else { 3 })
+  while free_in_reach(game) > max_free {
+    game = rng.choice(game.successors()) else panic("a dot in reach has a move")
+  }
+
+  game
+}
+
+// Counts the free connections of the dots that could be used in the next move.
+fn free_in_reach(game: Game) -> Int {
+  var dots = Set<Int>()
+  for region in game.regions {
+    members = Set.of(region.flatten()).keys()
+    if members.sum(dot => game.capacities[dot] - game.ends[dot]) >= 2 { dots.extend(members) }
+  }
+
+  dots.keys().sum(dot => game.capacities[dot] - game.ends[dot])
+}
+
+pub fn lands(position: Position) -> List<Position> {
+  var found = List<Position>(), simplifier = Simplifier.new()
+  simplifier.each_land(position, land => found.push(land))
+  found
+}
