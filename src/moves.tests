@@ -1,0 +1,44 @@
+import ./samples
+
+fn successors(land: Position, new_dot: Int = 3) -> List<Position> {
+  var found = List<Position>(), mover = Mover.new(Capacity(new_dot))
+  mover.each_successor(land, next => found.push(next))
+  found
+}
+
+fn shapes_after(shape: Str, free: Str) -> Text {
+  successors(samples.parse(shape, free)).map(samples.shape).join(" ")
+}
+
+test shapes_after {
+  "a", "1"      => ""
+  "a", "2"      => "ab|aab"
+  "a.b", "11"   => "aacbbc"
+  "a.b", "21"   => "ac|aac.b ac.b|aac aacbbc"
+  "abac", "111" => "abd|bacad abacd|cad bad|acabd bacd|cabd acd|cabad"
+  "ab|ab", "11" => "ab|abc|bac ab|abc|bac"
+}
+
+test "a move uses two connections, and the new dot has what its curve leaves" {
+  new_dot = each(2, 3)
+  frees = successors(samples.parse("a.b", "21"), new_dot).map(next => next.free)
+  expect frees[0] == [0, 1, new_dot - 2] and frees[2] == [1, 0, new_dot - 2]
+}
+
+test "equal dots are counted, and not tried one by one" {
+  // A loop encloses from none to five of the other dots, and all joins are alike.
+  expect successors(samples.parse("a.b.c.d.e.f", "333333")).size == 7
+}
+
+test "boundaries that look alike but lead to different regions aren't interchangeable" {
+  expect successors(samples.parse("a.b.c|a|b", "111")).size == 3
+}
+
+test "a land's moves lead to the same values as the model's" (seed: u64) {
+  game = samples.random_game(seed, max_free: 6)
+  for land in samples.lands(samples.of_game(game)) {
+    found = successors(land, game.new_dot).map(next => samples.to_game(next, game.new_dot).value())
+    expected = samples.to_game(land, game.new_dot).successors().map(next => next.value())
+    expect Set.of(found) == Set.of(expected)
+  }
+}
