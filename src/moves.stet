@@ -1,9 +1,6 @@
 // Makes each move of a land, by splicing its boundary lists.
-import ./position { Position, refill }
+import ./position { Position, refill, several }
 import ./rules { Capacity }
-
-const unseen = -1
-const several = -2
 
 // A run of interchangeable boundaries, such as untouched dots of one capacity. It only matters how
 // many of them a curve encloses, so a region with n of them has n + 1 choices in place of 2^n.
@@ -24,7 +21,7 @@ pub fn Mover.new(new_dot: Capacity) -> Mover { Mover { new_dot_free: new_dot - 2
 // Calls visit with the position after each move, before it's simplified. A move is left out only if
 // another is the same but for which of some interchangeable boundaries it uses.
 pub fn Mover.each_successor(edit self, land: Position, visit: fn(Position)) {
-  @find_homes(land)
+  land.find_homes(edit @homes)
   for region in 0..land.region_count() {
     @find_kinds(land, region)
 
@@ -157,19 +154,6 @@ fn use_connections(edit free: [Size], from: Size, to: Size) -> Bool {
 fn restore_connections(edit free: [Size], from: Size, to: Size) {
   free[from] += 1
   free[to] += 1
-}
-
-fn Mover.find_homes(edit self, land: Position) {
-  refill(edit @homes, land.free.size, unseen)
-  for boundary in 0..land.boundary_count() {
-    for dot in land.boundary(boundary) {
-      @homes[dot] = if @homes[dot] == unseen or @homes[dot] == boundary {
-        boundary
-      } else {
-        several
-      }
-    }
-  }
 }
 
 // Only neighbors are compared. An unpacked land has its interchangeable boundaries side by side,

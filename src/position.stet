@@ -70,6 +70,20 @@ pub fn Position.reset(edit self, free: [Size]) {
   @free.extend(free)
 }
 
+// The home of a dot that's on no boundary, and of one that's on more than one.
+const nowhere = -1
+pub const several = -2
+
+// Fills `homes` with the boundary that each dot is on.
+pub fn Position.find_homes(self, edit homes: List<Int>) {
+  refill(edit homes, @free.size, nowhere)
+  for index in 0..@boundary_count() {
+    for dot in @boundary(index) {
+      homes[dot] = if homes[dot] == nowhere or homes[dot] == index { index } else { several }
+    }
+  }
+}
+
 // Refills a scratch list, keeping its memory.
 pub inline fn refill<T: Plain>(edit list: List<T>, size: Int, value: T) {
   list.clear()
