@@ -83,7 +83,7 @@ pub fn Game.in_order(self) -> Game {
   Game { ..self, regions: @regions.map(region => region.map(least_rotation).sorted()).sorted() }
 }
 
-fn least_rotation(cycle: List<Int>) -> List<Int> {
+pub fn least_rotation(cycle: List<Int>) -> List<Int> {
   List.filled_by(cycle.size, at => cycle[at..].list() + cycle[..at].list()).sorted()[0]
 }
 

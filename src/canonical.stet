@@ -1,0 +1,50 @@
+// Gives a land its canonical string: the least of the strings that its arrangements pack into.
+//
+// Most lands have one or two arrangements. A symmetric one could have factorially many, but when
+// two paths give the same string, the branch that the later one took is a copy of the earlier
+// one's, and the rest of it is skipped.
+import ./arranging { Arranger, Choices }
+import ./packing { Packer }
+import ./position { Position }
+
+// A string that has come up, as a range of `strings`, and how many choices its path has in common
+// with the current one.
+data Seen { start: Size, end: Size, common_choices: Size }
+
+pub type Canonizer {
+  arranger: Arranger,
+  choices: Choices,
+  packer: Packer,
+  strings: List<u8> = [],
+  seen: List<Seen> = [],
+}
+
+pub fn Canonizer.new() -> Canonizer {
+  Canonizer { arranger: Arranger.new(), choices: Choices.new(), packer: Packer.new() }
+}
+
+// Appends the canonical string of a simplified land to `output`.
+pub fn Canonizer.add_string(edit self, land: Position, edit output: List<u8>) {
+  @arranger.prepare(land)
+  @strings.clear()
+  @seen.clear()
+  loop {
+    @arranger.arrange(land, edit @choices)
+    @packer.pack(@arranger.arranged)
+    packed = @packer.packed()
+    var depth = @choices.length()
+    if @seen.first_where(each => @strings[each.start..each.end] == packed) is some(same) {
+      depth = same.common_choices + 1
+    } else {
+      start = @strings.size
+      @strings.extend(packed)
+      @seen.push(Seen { start, end: @strings.size, common_choices: depth })
+    }
+
+    common = @choices.advance(depth) else break
+    for edit each in @seen { each.common_choices = min(each.common_choices, common) }
+  }
+
+  least = @seen.min_by(each => @strings[each.start..each.end]) else panic("there's always a path")
+  output.extend(@strings[least.start..least.end])
+}

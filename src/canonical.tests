@@ -1,0 +1,107 @@
+import random
+import ./model
+import ./packing
+import ./samples
+
+fn string_of(land: Position) -> List<u8> {
+  var canonizer = Canonizer.new(), output = List<u8>()
+  canonizer.add_string(land, edit output)
+  output
+}
+
+// Returns the same land with its dots renamed, its lists shuffled, its cycles turned, and some of
+// its regions mirrored.
+fn redrawn(land: Position, edit rng: random.Rng) -> Position {
+  var names = List.filled_by(land.free.size, dot => Size(dot)), regions = samples.regions(land)
+  rng.shuffle(edit names)
+  rng.shuffle(edit regions)
+  var other = Position { free: land.free }
+  for dot, name in names { other.free[name] = land.free[dot] }
+  for edit region in regions {
+    rng.shuffle(edit region)
+    is_mirrored = rng.below(2) == 0
+    for edit boundary in region {
+      boundary.rotate_left(rng.below(boundary.size))
+      if is_mirrored { boundary.reverse() }
+      other.add_boundary(boundary.map(dot => names[dot]))
+    }
+
+    other.end_region()
+  }
+
+  other
+}
+
+// Whether some renaming of the dots makes two lands the same, but for order and mirrored regions.
+// It tries all that keep each dot's free connections and number of places.
+fn are_alike(a: Position, b: Position, names: List<Int> = []) -> Bool {
+  dots = Set.of(a.places).keys()
+  if names.size == dots.size {
+    return sorted_regions(a, dot => names[dots.find(dot) else -1]) == sorted_regions(b, dot => dot)
+  }
+
+  dot = dots[names.size]
+  Set.of(b.places).any(name => {
+    not names.has(name)
+      and a.free[dot] == b.free[name]
+      and a.places.count(each => each == dot) == b.places.count(each => each == name)
+      and are_alike(a, b, names + List.filled(1, Int(name)))
+  })
+}
+
+fn sorted_regions(land: Position, rename: fn(Int) -> Int) -> List<model.Region> {
+  samples.regions(land)
+    .map(region => {
+      cycles = region.map(boundary => boundary.map(rename))
+      both = [cycles, cycles.map(cycle => cycle.reversed())]
+      both.map(way => way.map(model.least_rotation).sorted()).sorted()[0]
+    })
+    .sorted()
+}
+
+test "a land has one string, however it's drawn" (seed: u64, max_free: u8) {
+  var rng = random.new(seed)
+  game = samples.random_game(seed, max_free: Int(max_free) % 24)
+  for land in samples.lands(samples.of_game(game)) {
+    for _ in 0..5 { expect string_of(redrawn(land, edit rng)) == string_of(land) }
+  }
+}
+
+test "a string unpacks to the land that it was made from" (seed: u64) {
+  for land in samples.lands(samples.of_game(samples.random_game(seed, max_free: 9))) {
+    expect are_alike(land, packing.unpack(string_of(land)))
+  }
+}
+
+// Fingerprints can't tell these lands' places apart, so the ties have to be tried.
+test "a symmetric land has one string" {
+  shape = each(
+    "abcd|ab|cd",
+    "abcd|abcd",
+    "abcdef|ab|cd|ef",
+    "abcdefgh|abef|cdgh",
+    "abc|ade|bdf|cef",
+    "ab.cd.ef|ag|bh|ci|dj|ek|fl|gh|ij|kl",
+    "a.b.c|ad|be|cf|dg|eh|fi|gj|hkl",
+    "ab.cd.ef.gh.ij.kl|ab|cd|ef|gh|ij|kl",
+  )
+
+  var rng = random.new(1)
+  land = samples.parse(shape, "1".repeat(12))
+  for _ in 0..20 { expect string_of(redrawn(land, edit rng)) == string_of(land) }
+}
+
+test "mirroring only one of a region's boundaries makes a different land" {
+  expect string_of(samples.parse("abc.def", "123123"))
+    != string_of(samples.parse("abc.fed", "123123"))
+}
+
+test "thirteen equal loops don't take 13! tries" {
+  pairs = List.filled_by(13, i => [u8(97 + 2 * i), u8(98 + 2 * i)].utf8_lossy())
+  land = samples.parse("{pairs.join(".")}|{pairs.join("|")}", "1".repeat(26))
+  var rng = random.new(1)
+  expect string_of(redrawn(land, edit rng)) == string_of(land)
+
+  // With the large region first, all 26 dots are open at once, and the format takes 333 bits.
+  expect string_of(land).size <= 42
+}
