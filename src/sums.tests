@@ -1,0 +1,27 @@
+import ./samples
+
+// Every dot has two free connections.
+fn collected(shapes: [Str], heap: Size = 0) -> Sums {
+  var collector = Collector.new(), sums = Sums {}
+  for shape in shapes {
+    collector.add(edit sums, samples.parse(shape, "22222222"), heap)
+  }
+
+  sums
+}
+
+test "a position is kept once, however it's drawn" {
+  expect collected(["ab|c.d.e", "a.b.c|de", "abc|d.e"]).list.size == 2
+}
+
+test "equal lands cancel in pairs" {
+  expect collected(["ab|c|de"]).lands(0) == collected(["a"]).lands(0)
+  expect collected(["a|b|c"]).lands(0) == collected(["a"]).lands(0)
+  expect collected(["a|b"]).lands(0).is_empty()
+}
+
+test "a land's value is XORed into the heap, and the other lands stay in order" {
+  var sums = collected(["abc|d|ef"], heap: 3)
+  sums.replace_with_value(0, part: 1, value: 6)
+  expect sums.list[0].heap == 5 and sums.lands(0) == collected(["abc|d"]).lands(0)
+}
