@@ -1,14 +1,17 @@
 // A list of different positions, each held as a sum: its lands' canonical strings, and a Nim heap.
 import ./canonical { Canonizer }
 import ./hashing { hash_bytes }
-import ./position { Position }
+import ./position { Position, refill }
 import ./simplify { Simplifier }
 
-// A land. Its string is a range of `strings`, and `difficulty` guesses how hard it is to solve.
-pub data Part { start: Size, end: Size, difficulty: Size }
+// A land, whose string is a range of `strings`. `breadth` is roughly how many moves it has, and
+// `free` counts its free connections, which say how long it can last.
+pub data Part { start: Size, end: Size, breadth: Size, free: Size }
 
-// Its lands are a range of `parts`, with the easiest first.
+// Its lands are a range of `parts`, with the narrowest first.
 pub data Sum { first: Size, limit: Size, heap: Size }
+
+pub fn Sum.land_count(self) -> Int { @limit - @first }
 
 pub data Sums { strings: List<u8> = [], parts: List<Part> = [], list: List<Sum> = [] }
 
@@ -27,7 +30,12 @@ pub fn Sums.replace_with_value(edit self, index: Int, part: Int, value: Size) {
 }
 
 // Fills one Sums at a time. `by_hash` finds the sum that a new position might repeat.
-pub type Collector { simplifier: Simplifier, canonizer: Canonizer, by_hash: Map<u64, Size> }
+pub type Collector {
+  simplifier: Simplifier,
+  canonizer: Canonizer,
+  by_hash: Map<u64, Size>,
+  is_counted: List<Bool> = [],
+}
 
 pub fn Collector.new() -> Collector {
   Collector { simplifier: Simplifier.new(), canonizer: Canonizer.new(), by_hash: Map() }
@@ -47,7 +55,12 @@ pub fn Collector.add(edit self, edit sums: Sums, position: Position, heap: Size)
   @simplifier.each_land(position, land => {
     start = sums.strings.size
     @canonizer.add_string(land, edit sums.strings)
-    sums.parts.push(Part { start, end: sums.strings.size, difficulty: difficulty(land) })
+    sums.parts.push(Part {
+      start,
+      end: sums.strings.size,
+      breadth: breadth(land),
+      free: free_connections(land, edit @is_counted),
+    })
   })
 
   sums.sort_and_cancel(first)
@@ -70,7 +83,7 @@ pub fn Collector.add(edit self, edit sums: Sums, position: Position, heap: Size)
 // is 0.
 fn Sums.sort_and_cancel(edit self, first: Size) {
   if @parts.size - first < 2 { return }
-  @parts[first..].sort_by(part => (part.difficulty, @strings[part.start..part.end]))
+  @parts[first..].sort_by(part => (part.breadth, @strings[part.start..part.end]))
   var kept = first
   for at in first..@parts.size {
     if kept > first and @string(@parts[kept - 1]) == @string(@parts[at]) {
@@ -85,20 +98,29 @@ fn Sums.sort_and_cancel(edit self, first: Size) {
 }
 
 fn Sums.are_equal(self, a: Sum, b: Sum) -> Bool {
-  if a.heap != b.heap or a.limit - a.first != b.limit - b.first { return false }
-  for offset in 0..a.limit - a.first {
+  if a.heap != b.heap or a.land_count() != b.land_count() { return false }
+  for offset in 0..a.land_count() {
     if @string(@parts[a.first + offset]) != @string(@parts[b.first + offset]) { return false }
   }
 
   true
 }
 
-// Roughly, the number of moves that a land has.
-fn difficulty(land: Position) -> Size {
+fn breadth(land: Position) -> Size {
   var total = 0
   for region in 0..land.region_count() {
     places = land.region(region).size
     total += places * places
+  }
+
+  total
+}
+
+fn free_connections(land: Position, edit is_counted: List<Bool>) -> Size {
+  refill(edit is_counted, land.free.size, false)
+  var total = 0
+  for dot in land.places {
+    if not replace(edit is_counted[dot], true) { total += land.free[dot] }
   }
 
   total

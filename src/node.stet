@@ -1,0 +1,155 @@
+// One node of the search: a land beside a Nim heap, and what's known of its options.
+//
+// An option is the sum that a move in the land or the heap leads to. The node is won if one option
+// is lost, and lost if they're all won. An option with several lands is first cut down to its
+// broadest, by finding the others' values and XORing them into its heap.
+import ./sums { Sums }
+import ./table { Costs, Table }
+
+const infinite = 1 << 56
+const won = Costs { win: 0, loss: infinite }
+const lost = Costs { win: infinite, loss: 0 }
+const no_limits = Costs { win: infinite, loss: infinite }
+
+// What's known of an option. While it has several lands, the first one's value is at least `trial`.
+data Progress { costs: Costs, is_guess: Bool = true, trial: Size = 0 }
+
+// A node is searched until it's solved, or one of its costs reaches its limit. It keeps its
+// options' costs itself, so it gets there however much the table forgets.
+pub type Node {
+  pub readonly land: List<u8> = [],
+  pub readonly heap: Size = 0,
+  pub options: Sums = Sums {},
+  limits: Costs = no_limits,
+  progress: List<Progress> = [],
+  chosen: Size = 0,
+}
+
+pub fn Node.new() -> Node { Node {} }
+
+// Call this once the options are filled in.
+pub fn Node.begin(edit self, table: Table) {
+  @progress.clear()
+  for index in 0..@options.list.size { @progress.push(Progress { costs: guess(@options, index) }) }
+  @consult(table)
+}
+
+pub fn Node.costs(self) -> Costs {
+  var win = infinite, loss = 0
+  for option in @progress {
+    if option.costs == lost { return won }
+    win = min(win, option.costs.loss)
+    loss += option.costs.win
+  }
+
+  Costs { win, loss }
+}
+
+// A solved node has an infinite cost, so it's past any limit.
+pub fn Node.should_go_on(self) -> Bool {
+  costs = @costs()
+  costs.win < @limits.win and costs.loss < @limits.loss
+}
+
+pub fn Node.lost_option(self) -> Size? { @progress.find_where(option => option.costs == lost) }
+
+// Sets `child` to work on the option that looks cheapest to prove lost.
+pub fn Node.choose(edit self, edit child: Node) {
+  var best = infinite, second = infinite
+  for index, option in @progress {
+    if option.costs.loss < best {
+      (@chosen, best, second) = (index, option.costs.loss, best)
+    } else {
+      second = min(second, option.costs.loss)
+    }
+  }
+
+  sum = @options.list[@chosen]
+  child.land.clear()
+  child.land.extend(@options.string(@options.parts[sum.first]))
+  if sum.land_count() > 1 {
+    // A land's value is the first heap beside which it's lost.
+    child.heap = @progress[@chosen].trial
+    child.limits = no_limits
+  } else {
+    // Letting it get a quarter dearer than the next best stops the search from dithering between
+    // them.
+    child.heap = sum.heap
+    child.limits = Costs {
+      win: @limits.loss - @costs().loss + @progress[@chosen].costs.win,
+      loss: min(@limits.win, second + second / 4 + 1),
+    }
+  }
+}
+
+// Takes in the costs that the child ended with.
+pub fn Node.learn(edit self, costs: Costs, table: Table) {
+  sum = @options.list[@chosen]
+  if sum.land_count() == 1 {
+    @progress[@chosen] = Progress { costs, is_guess: false }
+  } else if costs == lost {
+    @settle(@chosen, sum.first, @progress[@chosen].trial)
+  } else {
+    @progress[@chosen].trial += 1
+  }
+
+  // The child's search may have reached other options too.
+  if @should_go_on() { @consult(table) }
+}
+
+fn Node.consult(edit self, table: Table) {
+  for index in 0..@progress.size {
+    if @progress[index].costs != won { @look_up(index, table) }
+    if @progress[index].costs == lost { return }
+  }
+}
+
+fn Node.look_up(edit self, index: Int, table: Table) {
+  var part = @options.list[index].first
+  while part < @options.list[index].limit {
+    sum = @options.list[index]
+    option = @progress[index]
+    is_alone = sum.land_count() == 1
+    heap = if is_alone { sum.heap } else { option.trial }
+    match table.find(@options.string(@options.parts[part]), heap) {
+      :value(value) => {
+        @settle(index, part, value)
+        part = @options.list[index].first
+      }
+      :costs(costs) if is_alone => {
+        // If the table could lower a cost that this node has raised, it might go round in circles.
+        if costs.win == 0 {
+          @progress[index].costs = won
+        } else if option.is_guess or costs.loss > option.costs.loss {
+          @progress[index] = Progress { costs, is_guess: false }
+        }
+
+        return
+      }
+      :costs(costs) if costs.win == 0 and part == sum.first => @progress[index].trial += 1
+      else => part += 1
+    }
+  }
+}
+
+// Puts a land's value in its place.
+fn Node.settle(edit self, index: Int, part: Int, value: Size) {
+  trial = if part == @options.list[index].first { 0 } else { @progress[index].trial }
+  @options.replace_with_value(index, part, value)
+  @progress[index] = Progress { costs: guess(@options, index), trial }
+}
+
+// A sum with no lands is a Nim heap, which is lost only if it's empty. For any other, this is the
+// simplest formula that did well on a range of starting dots. It only steers the search, so its
+// factors can be capped.
+fn guess(sums: Sums, index: Int) -> Costs {
+  sum = sums.list[index]
+  if sum.land_count() == 0 {
+    return if sum.heap == 0 { lost } else { won }
+  }
+
+  parts = sums.parts[sum.first..sum.limit]
+  breadth = min(parts.sum(part => part.breadth), 1 << 16)
+  length = min(parts.sum(part => part.free) * (4 + sum.heap) / 2, 1 << 16)
+  Costs { win: breadth, loss: breadth * length }
+}

@@ -1,0 +1,44 @@
+import ./model
+import ./samples
+
+const roomy = 1 << 20
+
+fn start_of(count: Int, capacity: Int) -> Position {
+  samples.of_game(model.start(List.filled(count, capacity), 3))
+}
+
+// Applegate, Jacobson and Sleator, "Computer Analysis of Sprouts" (1991), give the winners. Lemoine
+// and Viennot, "Computer analysis of Sprouts with nimbers" (2010), found that each win has the
+// value 1.
+test "the published values of Sprouts" {
+  var solver = Solver.new(3, roomy)
+  expect List.filled_by(7, count => solver.value(start_of(count, 3))) == [0, 0, 0, 1, 1, 1, 0]
+}
+
+test "the solver finds the model's value" (seed: u64) {
+  game = samples.random_game(seed, max_free: 6)
+  var solver = Solver.new(Capacity(game.new_dot), roomy)
+  expect solver.value(samples.of_game(game)) == game.value()
+}
+
+// The model is too slow for these games, but it can make one move. If this holds of every game,
+// then by induction every value is right, so no simplification ever changes a winner.
+test "a value is the least that none of the model's moves leads to" (seed: u64, max_free: u8) {
+  game = samples.random_game(seed, max_free: 7 + Int(max_free) % 6)
+  var solver = Solver.new(Capacity(game.new_dot), roomy)
+  values = game.successors().map(next => solver.value(samples.of_game(next)))
+  expect solver.value(samples.of_game(game)) == model.least_missing(values)
+}
+
+test "a table that forgets gives the same value" (seed: u64) {
+  game = samples.random_game(seed, max_free: 10)
+  var solver = Solver.new(Capacity(game.new_dot), roomy)
+  var forgetful = Solver.new(Capacity(game.new_dot), each(64, 512))
+  expect forgetful.value(samples.of_game(game)) == solver.value(samples.of_game(game))
+}
+
+test "when each move uses up two dots, only their number matters" {
+  count = each(0, 1, 2, 3, 4, 30, 41)
+  var solver = Solver.new(2, roomy)
+  expect solver.is_lost(start_of(count, 1)) == (count / 2 % 2 == 0)
+}
