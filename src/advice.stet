@@ -1,0 +1,85 @@
+// Finds winning moves on the board as it's drawn, so that they name the player's own dots.
+import ./board { Board, Move }
+import ./position { Position }
+import ./search { Solver }
+import ./sums { Collector, Sums }
+
+// Returns a move that leaves the other player lost, if there is one.
+pub fn winning_move(board: Board, edit solver: Solver) -> Move? {
+  (moves, sums) = distinct_moves(board)
+  moves[try solver.find_lost(sums)]
+}
+
+// Returns all the winning moves, but only one of any that lead to the same simplified position.
+pub fn winning_moves(board: Board, edit solver: Solver) -> List<Move> {
+  (moves, _) = distinct_moves(board)
+  moves.filter(move => solver.is_lost(position_after(board, move)))
+}
+
+// Returns a move for each simplified position that the board leads to, and those positions.
+fn distinct_moves(board: Board) -> (List<Move>, Sums) {
+  var moves = List<Move>(), sums = Sums {}, collector = Collector.new()
+  for region in 0..board.region_count {
+    each_move(board, region, move => {
+      if collector.add(edit sums, position_after(board, move), 0) { moves.push(move) }
+    })
+  }
+
+  (moves, sums)
+}
+
+fn position_after(board: Board, move: Move) -> Position {
+  var next = copy board
+  next.play(move) catch e { panic("a move that was listed is illegal: {e.message}") }
+  Position.of_board(next)
+}
+
+// Boundaries that are interchangeable: the untouched dots of one capacity, or else a single
+// boundary.
+type Kind = List<List<Size>>
+
+// Dead boundaries are left out, since it doesn't matter which side of a curve they're on.
+fn kinds_in(board: Board, region: Size) -> List<Kind> {
+  board.boundaries(region)
+    .filter(places => places.any(place => board.dots[board.places[place].dot].free() > 0))
+    .group_by(places => {
+      dot = board.dots[board.places[places[0]].dot]
+      if dot.ends == 0 { (true, Int(dot.capacity)) } else { (false, Int(places[0])) }
+    })
+    .values()
+}
+
+fn each_move(board: Board, region: Size, visit: fn(Move)) {
+  kinds = kinds_in(board, region)
+  for index, kind in kinds {
+    own = kind[0]
+    var others = copy kinds
+    others[index].remove(0)
+
+    for partner in others[index..].filter_map(other => other.first()?.list()) {
+      for from in own {
+        for to in partner {
+          if board.has_room(from, to) { visit(Move { from, to }) }
+        }
+      }
+    }
+
+    for at, from in own {
+      for to in own[at..] {
+        if not board.has_room(from, to) { continue }
+        each_side(board, others, [], left => visit(Move { from, to, left: left.sorted() }))
+      }
+    }
+  }
+}
+
+// Calls visit with each way to add some boundaries of these kinds to `chosen`, as a dot of each.
+fn each_side(board: Board, kinds: [Kind], chosen: [Size], visit: fn([Size])) {
+  kind = kinds.first() else return visit(chosen)
+  var left = chosen.list()
+  each_side(board, kinds[1..], left, visit)
+  for places in kind {
+    left.push(board.places[places[0]].dot)
+    each_side(board, kinds[1..], left, visit)
+  }
+}
