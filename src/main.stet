@@ -4,19 +4,29 @@ import io
 import system
 import ./board { Board, Illegal }
 import ./notation
+import ./position { Position }
+import ./report
 import ./rules { Capacity, Group, Rules }
+import ./search { Solver }
 
 // Solves a game of dots and curves. Each DOTS is a capacity, such as 4, or a count and a capacity,
 // such as 5x3.
 data Options {
   dots: Operands,
   new_dot: Capacity = 3,  // the capacity of the dot that's added on each curve
-  play: List<Text>,       // make this move first, such as 1-2 or 1-1/2,3. Repeat it for more
+  play: List<Text>,       // make this move first, such as 1-2 or 1-1/2,3
+  all: Bool,              // list every different winning move, which takes much longer
+  value: Bool,            // give the Sprague-Grundy value
+  table: Mebibytes = 64,  // the most memory for the position table, in MiB
+  stats: Bool,            // say how much was searched, and how large the table is
 }
 
 type Operands = List<Text> where it.size > 0
+type Mebibytes = Int where 1 <= it <= 4096
 
-Options is cli.Cli { dots as "DOTS", play as "-p --play MOVE" }
+Options is cli.Cli {
+  dots as "DOTS", play as "-p --play MOVE", table as "--table MIB"
+}
 
 type Refused { message: Text }
 
@@ -49,6 +59,21 @@ fn read_board(options: Options) -> Board {
 fn run(options: Options) {
   board = read_board(options)
   Console.print(notation.board_text(board))
+  Console.print(report.packed_line(board))
+
+  var solver = Solver.new(board.new_dot, options.table << 20)
+  position = Position.of_board(board)
+  is_lost = solver.is_lost(position)
+  Console.print(report.winner_line(options.play.size, is_lost))
+  if not is_lost {
+    Console.print(report.moves_line(board, edit solver, options.all))
+  }
+
+  if options.value {
+    Console.print("Sprague-Grundy value: {solver.value(position)}")
+  }
+
+  if options.stats { Console.print(report.stats_line(solver)) }
 }
 
 fn main() -> u8 {

@@ -7,14 +7,70 @@ fn refusal(message: Str) -> CommandResult {
   CommandResult { exit_code: 2, stderr: "curves: {message}\n" }
 }
 
+// Returns what's printed after the board and its string.
+fn verdict(arguments: Str) -> Text {
+  result = run_command(arguments)
+  expect result.exit_code == 0 and result.stderr == ""
+  result.stdout.lines().split_where(line => line.starts_with("Packed:"))[1].join("\n")
+}
+
+test "a game is solved from its start" with scenarios {
+  with_tool(() => {
+    expect run_command("3x3").stdout == """
+      Region 1: (1) (2) (3)
+      Free connections: 1=3 2=3 3=3
+      Packed: dd5a03
+      Player 1 is to move, and wins.
+      Winning move: 1-1/2
+
+      """
+  })
+}
+
 test "the board is shown after the moves that were given" with scenarios {
   with_tool(() => {
     expect run_command("2x3 4 -p 1-2 -p 1-2/3").stdout == """
       Region 1: (2.1 5.2 1.2 4.1)
       Region 2: (1.1 5.1 2.2 4.2) (3)
       Free connections: 1=1 2=1 3=4 4=1 5=1
+      Packed: 4ab62d129112
+      Player 1 is to move, and player 2 wins.
 
       """
+  })
+}
+
+test "the winner is named for whoever is to move" with scenarios {
+  with_tool(() => {
+    expect verdict("2x3") == "Player 1 is to move, and player 2 wins."
+    expect verdict("2x3 -p 1-2") == "Player 2 is to move, and wins.\nWinning move: 1-2"
+    expect verdict("3x3 -p 1-1/2") == "Player 2 is to move, and player 1 wins."
+  })
+}
+
+test "a game with no move is lost" with scenarios {
+  with_tool(() => {
+    for dots in ["0x3", "0", "1", "5x0 1"] {
+      expect verdict("{dots} --all") == "Player 1 is to move, and player 2 wins."
+    }
+  })
+}
+
+test "a new dot's capacity changes the game" with scenarios {
+  with_tool(() => {
+    expect verdict("3") == "Player 1 is to move, and player 2 wins."
+    expect verdict("3 --new-dot 2") == "Player 1 is to move, and wins.\nWinning move: 1-1"
+  })
+}
+
+test "all the winning moves, the value and the table's size can be asked for" with scenarios {
+  with_tool(() => {
+    expect verdict("5x3 --all --value")
+      == "Player 1 is to move, and wins.\nWinning moves: 1-1/2,3\nSprague-Grundy value: 1"
+
+    // None of these six connections can be stranded, so any first move wins in three.
+    expect verdict("2 4 --new-dot 2 --all").ends_with("Winning moves: 1-2 1-1 2-2")
+    expect verdict("3 --stats").ends_with("Positions searched: 2. Table: 2 in 42 bytes.")
   })
 }
 
@@ -38,5 +94,6 @@ test "bad starting rules are refused" with scenarios {
     expect run_command("3x")
       == refusal("3x: write dots as CAPACITY or COUNTxCAPACITY, with whole numbers below 2^32")
     expect run_command("").exit_code == 2
+    expect run_command("3 --table 0").exit_code == 2
   })
 }

@@ -1,0 +1,45 @@
+// What the command says about a board, a line at a time.
+import codec
+import ./advice
+import ./board { Board }
+import ./notation
+import ./position { Position }
+import ./search { Solver }
+import ./sums { Collector, Sums }
+
+// Gives the canonical string of each independent part, in hex.
+pub fn packed_line(board: Board) -> Text {
+  var sums = Sums {}, collector = Collector.new()
+  collector.add(edit sums, Position.of_board(board), 0)
+  lands = sums.lands(0)
+  if lands.is_empty() { return "Packed: nothing" }
+  "Packed: {lands.map(land => codec.hex(land)).join(" + ")}"
+}
+
+// Player 1 makes the first move of the game.
+pub fn winner_line(moves_played: Size, is_lost: Bool) -> Text {
+  mover = moves_played % 2 + 1
+  if is_lost {
+    "Player {mover} is to move, and player {3 - mover} wins."
+  } else {
+    "Player {mover} is to move, and wins."
+  }
+}
+
+// The player to move has to be the winner.
+pub fn moves_line(board: Board, edit solver: Solver, lists_all: Bool) -> Text {
+  if lists_all {
+    moves = advice.winning_moves(board, edit solver)
+    if moves.is_empty() { panic("a won position has a winning move") }
+    return "Winning moves: {moves.map(move => notation.move_text(board, move)).join(" ")}"
+  }
+
+  move = advice.winning_move(board, edit solver) else panic("a won position has a winning move")
+  "Winning move: {notation.move_text(board, move)}"
+}
+
+pub fn stats_line(solver: Solver) -> Text {
+  records = solver.table.count.with_commas()
+  bytes = solver.table.bytes_used().with_commas()
+  "Positions searched: {solver.visits.with_commas()}. Table: {records} in {bytes} bytes."
+}
