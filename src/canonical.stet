@@ -6,6 +6,7 @@
 import ./arranging { Arranger, Choices }
 import ./packing { Packer }
 import ./position { Position }
+import ./recent { Recent }
 
 // A string that has come up, as a range of `strings`, and how many choices its path has in common
 // with the current one.
@@ -15,16 +16,34 @@ pub type Canonizer {
   arranger: Arranger,
   choices: Choices,
   packer: Packer,
+  recent: Recent,
+  drawn: List<u8> = [],
   strings: List<u8> = [],
   seen: List<Seen> = [],
 }
 
 pub fn Canonizer.new() -> Canonizer {
-  Canonizer { arranger: Arranger.new(), choices: Choices.new(), packer: Packer.new() }
+  Canonizer {
+    arranger: Arranger.new(),
+    choices: Choices.new(),
+    packer: Packer.new(),
+    recent: Recent.new(),
+  }
 }
 
 // Appends the canonical string of a simplified land to `output`.
 pub fn Canonizer.add_string(edit self, land: Position, edit output: List<u8>) {
+  @packer.pack(land)
+  if @recent.get(@packer.packed()) is some(canonical) { return output.extend(canonical) }
+
+  @drawn.clear()
+  @drawn.extend(@packer.packed())
+  start = output.size
+  @add_least_string(land, edit output)
+  @recent.put(@drawn, output[start..])
+}
+
+fn Canonizer.add_least_string(edit self, land: Position, edit output: List<u8>) {
   @arranger.prepare(land)
   @strings.clear()
   @seen.clear()

@@ -105,3 +105,13 @@ test "thirteen equal loops don't take 13! tries" {
   // With the large region first, all 26 dots are open at once, and the format takes 333 bits.
   expect string_of(land).size <= 42
 }
+
+test "a land that comes up again gets the same string" (seeds: [u64; 4]) {
+  var canonizer = Canonizer.new()
+  lands = seeds.flat_map(seed => samples.lands(samples.of_game(samples.random_game(seed, 10))))
+  for land in lands + lands {
+    var output = List<u8>()
+    canonizer.add_string(land, edit output)
+    expect output == string_of(land)
+  }
+}

@@ -1,0 +1,17 @@
+test "a pair is kept if it fits" {
+  var recent = Recent.new()
+  expect recent.get("a") is none
+  recent.put("a", "x".repeat(29))
+  recent.put("b", "x".repeat(30))
+  expect recent.get("a")?.utf8() == "x".repeat(29)
+  expect recent.get("b") is none
+}
+
+test "strings that share a slot aren't confused" {
+  var recent = Recent.new(), rival = 0
+  while slot_of("{rival}") != slot_of("a") { rival += 1 }
+  recent.put("a", "first")
+  expect recent.get("{rival}") is none
+  recent.put("{rival}", "next")
+  expect recent.get("a") is none and recent.get("{rival}")?.utf8() == "next"
+}
