@@ -84,6 +84,13 @@ fn Arranger.offer_regions(edit self, land: Position) {
     for dot in land.region(region) { rank = min(rank, @ranks[dot]) }
     if @ties.first() is some(best) and best.rank < rank { continue }
 
+    // Loops at a dot of high capacity can leave many regions that have only that dot. One stands
+    // for all.
+    own_dots = land.region(region)
+    if own_dots.size == 1 and @ties.any(tie => land.region(@regions_left[tie.index]) == own_dots) {
+      continue
+    }
+
     var forward = u64(0), backward = u64(0), can_differ = false
     for boundary in land.first_boundary(region)..land.boundary_limit(region) {
       dots = land.boundary(boundary)

@@ -78,6 +78,7 @@ test "a symmetric land has one string" {
   shape = each(
     "abcd|ab|cd",
     "abcd|abcd",
+    "a|a|ab|b|b|bc|c|c|ca",
     "abcdef|ab|cd|ef",
     "abcdefgh|abef|cdgh",
     "abc|ade|bdf|cef",

@@ -42,3 +42,8 @@ test "when each move uses up two dots, only their number matters" {
   var solver = Solver.new(2, roomy)
   expect solver.is_lost(start_of(count, 1)) == (count / 2 % 2 == 0)
 }
+
+test "a dot of high capacity, with only loops to play, is quick" {
+  var solver = Solver.new(2, roomy)
+  expect solver.is_lost(start_of(1, 100)) and not solver.is_lost(start_of(1, 102))
+}
