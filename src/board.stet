@@ -73,10 +73,11 @@ pub fn Board.boundaries(self, region: Size) -> List<List<Size>> {
 pub fn Board.play(edit self, move: Move) fails Illegal {
   require move.from < @places.size, move.to < @places.size
 
+  spec from = (old @places)[move.from]
+  spec to = (old @places)[move.to]
+
   // Every move joins places of one region.
-  claim if succeeds {
-    (old @places)[move.from].region == (old @places)[move.to].region
-  }
+  claim if succeeds { from.region == to.region }
 
   // Each move adds a dot, and each of its ends is counted on the dot that it touches.
   claim if succeeds {
@@ -85,11 +86,15 @@ pub fn Board.play(edit self, move: Move) fails Illegal {
       and @dots[@dots.size - 1].capacity == old @new_dot
       and every i, dot in old @dots {
         @dots[i].capacity == dot.capacity
-          and @dots[i].ends
-            == dot.ends
-              + Int(i == (old @places)[move.from].dot)
-              + Int(i == (old @places)[move.to].dot)
+          and @dots[i].ends == dot.ends + Int(i == from.dot) + Int(i == to.dot)
       }
+  }
+
+  // A curve between places of one region, with no dots to move, is refused only for lack of room.
+  claim if fails and from.region == to.region and move.left.is_empty() {
+    any i, dot in old @dots {
+      dot.ends + Int(i == from.dot) + Int(i == to.dot) > dot.capacity
+    }
   }
 
   // Play can't go on forever.
