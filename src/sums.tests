@@ -25,3 +25,11 @@ test "a land's value is XORed into the heap, and the other lands stay in order" 
   sums.replace_with_value(0, part: 1, value: 6)
   expect sums.list[0].heap == 5 and sums.lands(0) == collected(["abc|d"]).lands(0)
 }
+
+// Only a hash collision would make the collector compare these.
+test "sums with other lands or another heap are told apart" {
+  sums = collected(["a", "ab", "a|bc"])
+  first = sums.list[0]
+  expect sums.are_equal(first, first)
+  expect not sums.are_equal(first, each(sums.list[1], sums.list[2], Sum { ..first, heap: 1 }))
+}
