@@ -14,3 +14,12 @@
 5. The winner that's reported does win, and so does each move that's reported as winning.
 6. A position packs into the same short string however it was drawn, and different games never share a string.
 7. The position table never grows past its limit.
+
+## Other rules
+- A capacity or a count is a whole number below 2^32. Zero is allowed: a dot of capacity 0 is dead, and a game with no move is lost by the player to move.
+- The page is treated as a sphere, which gives the same game, so no region is marked as the outside.
+- A place keeps its number as the game goes on. When a curve divides it, the half that a walk reaches first keeps the number.
+- A dot with several places has to be named with the place's number, even if only one would make the move legal.
+- Which winning move is reported can depend on the table's size. Dead boundaries are left on its right.
+- Two equal lands cancel out, so `Packed` leaves both out. It says `nothing` if no land is left.
+- `--table` takes from 1 to 4096 MiB, since the table's offsets have 32 bits.
