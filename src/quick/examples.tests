@@ -1,0 +1,57 @@
+// Lands in cells for the tests, and conversions back to the plain code's positions.
+import /src/packing { Packer }
+import /src/position { Position }
+import /src/samples
+import /src/search { Solver }
+import ./cells { Cell, dot_of, free_of }
+import ./draft { Draft, Outcome }
+
+pub fn cells_of(land: Position) -> List<Cell> {
+  var packer = Packer.new()
+  packer.pack(land)
+  cells.of_land(packing.unpack(packer.packed()))
+}
+
+// Gives each pendant its dead end again.
+pub fn position_of(land: [Cell]) -> Position {
+  var position = Position { free: List.filled(64, 0) }, pendants = Set<Int>()
+  for cell in land {
+    position.places.push(dot_of(cell))
+    position.free[dot_of(cell)] = free_of(cell)
+    if cell & cells.pendant != 0 { pendants.add(dot_of(cell)) }
+    if cell & cells.ends_boundary != 0 { position.end_boundary() }
+    if cell & cells.ends_region != 0 { position.end_region() }
+  }
+
+  for dot in pendants {
+    position.add_boundary([Size(dot), position.free.size])
+    position.end_region()
+    position.free.push(1)
+  }
+
+  position
+}
+
+pub fn simplified(land: [Cell], new_dot: Int) -> Outcome {
+  var draft = Draft { new_dot_free: u8(new_dot - 2) }, outcome = Outcome.new()
+  _ = draft.load(land)
+  outcome.simplify(draft)
+  outcome
+}
+
+pub fn lands_in(outcome: Outcome) -> List<List<Cell>> {
+  List.filled_by(outcome.land_count, index => outcome.land(index).list())
+}
+
+// Returns the fully simplified lands of a random game, and its new dots' capacity.
+pub fn random_lands(seed: u64, max_free: Int) -> (List<List<Cell>>, Int) {
+  game = samples.random_game(seed, max_free)
+  lands = samples.lands(samples.of_game(game))
+  (lands.flat_map(land => lands_in(simplified(cells_of(land), game.new_dot))), game.new_dot)
+}
+
+pub fn plain_value(outcome: Outcome, edit solver: Solver) -> Int {
+  var total = Int(outcome.heap)
+  for land in lands_in(outcome) { total ^= solver.value(position_of(land)) }
+  total
+}
