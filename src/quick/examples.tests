@@ -1,10 +1,12 @@
 // Lands in cells for the tests, and conversions back to the plain code's positions.
+import random
 import /src/packing { Packer }
 import /src/position { Position }
 import /src/samples
 import /src/search { Solver }
 import ./cells { Cell, dot_of, free_of }
 import ./draft { Draft, Outcome }
+import ./ordering { Orderer }
 
 pub fn cells_of(land: Position) -> List<Cell> {
   var packer = Packer.new()
@@ -54,4 +56,45 @@ pub fn plain_value(outcome: Outcome, edit solver: Solver) -> Int {
   var total = Int(outcome.heap)
   for land in lands_in(outcome) { total ^= solver.value(position_of(land)) }
   total
+}
+
+// Returns the same land with its dots renamed, its lists shuffled, its cycles turned, and some of
+// its regions mirrored.
+pub fn redrawn(land: [Cell], edit rng: random.Rng) -> List<Cell> {
+  var names = List.filled_by(64, dot => u16(dot)), other = List<Cell>()
+  var regions = split_after(land, cells.ends_region)
+  rng.shuffle(edit names)
+  rng.shuffle(edit regions)
+  for region in regions {
+    var boundaries = split_after(region, cells.ends_boundary)
+    rng.shuffle(edit boundaries)
+    is_mirrored = rng.below(2) == 0
+    for edit boundary in boundaries {
+      boundary.rotate_left(rng.below(boundary.size))
+      if is_mirrored { boundary.reverse() }
+      for cell in boundary { other.push((cell & 0xff00) | names[dot_of(cell)]) }
+      other[other.size - 1] |= cells.ends_boundary
+    }
+
+    other[other.size - 1] |= cells.ends_region
+  }
+
+  other
+}
+
+fn split_after(land: [Cell], flag: Cell) -> List<List<Cell>> {
+  var pieces: List<List<Cell>> = [[]]
+  for cell in land {
+    pieces[pieces.size - 1].push(cell)
+    if cell & flag != 0 { pieces.push([]) }
+  }
+
+  pieces.pop()
+  pieces
+}
+
+pub fn in_order(land: [Cell]) -> List<Cell> {
+  var orderer = Orderer.new(), ordered = land.list()
+  orderer.put_in_order(edit ordered)
+  ordered
 }
