@@ -1,0 +1,210 @@
+// The quick search's position table: what's been proved, in a fixed amount of memory.
+//
+// There's one record for a land, and they lie end to end in one list of bytes:
+//
+//   4 bytes   the land's hash
+//   1 byte    what's known of it
+//   1 byte    its worth, which is about the logarithm of the work that went into it
+//   1 byte    the size of its string, and then the string
+//
+// An index with open addressing finds them. When either is full, the half that's worth least is
+// forgotten.
+import /src/table { Limit }
+
+// With its highest bit set, the rest is a land's Sprague-Grundy value. Otherwise it has a bit for
+// each small value that's been ruled out. So 0 says nothing, and what doesn't fit isn't kept.
+pub type Fact = u8
+
+const is_value: Fact = 128
+
+pub fn value_is(value: Size) -> Fact {
+  if value < 128 { is_value | u8(value) } else { 0 }
+}
+
+pub fn value_is_not(value: Size) -> Fact {
+  if value < 7 { u8(1) << value } else { 0 }
+}
+
+pub inline fn value_in(fact: Fact) -> Size? {
+  if fact >= is_value { Size(fact - is_value) } else { none }
+}
+
+// The fact can't be a value.
+pub inline fn rules_out(fact: Fact, value: Size) -> Bool { fact & value_is_not(value) != 0 }
+
+pub inline fn combined(a: Fact, b: Fact) -> Fact {
+  if a | b >= is_value { max(a, b) } else { a | b }
+}
+
+const fact_offset = 4
+const worth_offset = 5
+const size_offset = 6
+const string_offset = 7
+const max_string = 255
+const worth_levels = 64
+
+// A slot is 0 if it's empty. Otherwise its low bits are one more than a record's offset, and the
+// rest are from the hash, so most other lands are passed over without reading their records.
+pub type Facts {
+  pub readonly limit: Limit,
+  pub readonly count: Size = 0,
+  offset_bits: Size,
+  slots: List<u32>,
+  records: List<u8> = [],
+}
+  // The table never grows past its limit.
+  tested claim @records.size <= record_space(@limit) and 4 <= @slots.size <= max_slots(@limit)
+  tested claim @records.size + 4 * @slots.size <= @limit
+
+// A quarter of the limit is for the index.
+fn max_slots(limit: Limit) -> Size { limit / 16 }
+fn record_space(limit: Limit) -> Size { limit - limit / 4 }
+
+pub fn Facts.new(limit: Limit) -> Facts {
+  Facts { limit, offset_bits: u64(record_space(limit)).bit_width(), slots: List.filled(4, 0) }
+}
+
+pub fn Facts.bytes_used(self) -> Int { @records.size + 4 * @slots.size }
+
+// Returns what's known of some land with this hash, which is nearly always the right one.
+pub inline fn Facts.hint(self, hash: u32) -> Fact {
+  @records[(@search(hash, _ => true) else return 0) + fact_offset]
+}
+
+// Whole strings are compared, so a hash collision can't give a wrong answer.
+pub inline fn Facts.find(self, hash: u32, string: [u8]) -> Fact {
+  @records[(@offset_of(hash, string) else return 0) + fact_offset]
+}
+
+inline fn Facts.offset_of(self, hash: u32, string: [u8]) -> Size? {
+  @search(hash, start => string_at(@records, start) == string)
+}
+
+inline fn Facts.search(self, hash: u32, is_wanted: fn(Size) -> Bool) -> Size? {
+  tag = tag_of(hash, @offset_bits)
+  var at = home_of(hash, @slots.size)
+  while @slots[at] != 0 {
+    start = Int(@slots[at] ^ tag) - 1
+    if (start + 1) >> @offset_bits == 0 and @records.load_le32(start) == hash and is_wanted(start) {
+      return start
+    }
+
+    at = if at + 1 == @slots.size { 0 } else { at + 1 }
+  }
+
+  none
+}
+
+// `work` is the number of positions that were searched to prove the fact.
+pub fn Facts.record(edit self, hash: u32, string: [u8], fact: Fact, work: Size) {
+  @merge(hash, string, fact, u8(u64(work).bit_width()))
+}
+
+fn Facts.merge(edit self, hash: u32, string: [u8], fact: Fact, worth: u8) {
+  start = @offset_of(hash, string) else @add(hash, string) else return
+  @records[start + fact_offset] = combined(@records[start + fact_offset], fact)
+  @records[start + worth_offset] = max(@records[start + worth_offset], worth)
+}
+
+// Appends a record with only its key filled in, and returns its offset. A land that would take half
+// of the table isn't kept.
+fn Facts.add(edit self, hash: u32, string: [u8]) -> Size? {
+  space = record_space(@limit)
+  needed = string_offset + string.size
+  if string.size > max_string or needed > space / 2 { return none }
+
+  // The index is kept half empty while it can grow, and a quarter empty after that.
+  if 2 * @count >= @slots.size and @slots.size < max_slots(@limit) {
+    size = min(2 * @slots.size, max_slots(@limit))
+    @slots = List.filled(4, 0)
+    @slots = List.filled(size, 0)
+    @count = link_all(@records, edit @slots, @offset_bits)
+  }
+
+  if @records.size + needed > space or 4 * @count >= 3 * @slots.size {
+    keep_worthiest(edit @records, min(@records.size, space) / 2)
+    @slots.fill(0)
+    @count = link_all(@records, edit @slots, @offset_bits)
+  }
+
+  start = @records.size
+  @records.put_le32(hash)
+  @records.extend([0, 0, u8(string.size)])
+  @records.extend(string)
+  link(edit @slots, @offset_bits, hash, start)
+  @count += 1
+  start
+}
+
+// Drops records until at most `size` bytes are left. Among those of equal worth, the oldest go
+// first.
+fn keep_worthiest(edit records: List<u8>, size: Size) {
+  tested claim records.size <= size
+
+  var bytes_by_worth = [0; worth_levels], at = 0
+  while at < records.size {
+    bytes_by_worth[records[at + worth_offset]] += length_at(records, at)
+    at += length_at(records, at)
+  }
+
+  // All that's worth less than the cutoff goes, and so does `excess` more at the cutoff.
+  var cutoff = 0, excess = records.size - size
+  while excess > bytes_by_worth[cutoff] {
+    excess -= bytes_by_worth[cutoff]
+    cutoff += 1
+  }
+
+  var kept = 0
+  at = 0
+  while at < records.size {
+    length = length_at(records, at)
+    worth = records[at + worth_offset]
+    if worth == cutoff and excess > 0 {
+      excess -= length
+    } else if worth >= cutoff {
+      records.copy_items(at, kept, length)
+      kept += length
+    }
+
+    at += length
+  }
+
+  if kept > size { panic("the excess was dropped") }
+  records.truncate(kept)
+}
+
+// Fills an empty index, and returns the number of records.
+fn link_all(records: [u8], edit slots: [u32], offset_bits: Size) -> Size {
+  var at = 0, count = 0
+  while at < records.size {
+    link(edit slots, offset_bits, records.load_le32(at), at)
+    at += length_at(records, at)
+    count += 1
+  }
+
+  count
+}
+
+inline fn link(edit slots: [u32], offset_bits: Size, hash: u32, start: Size) {
+  var at = home_of(hash, slots.size)
+  while slots[at] != 0 {
+    at = if at + 1 == slots.size { 0 } else { at + 1 }
+  }
+
+  slots[at] = tag_of(hash, offset_bits) | u32(start + 1)
+}
+
+// The home comes from a hash's high bits, and the tag from its low ones.
+inline fn home_of(hash: u32, slot_count: Size) -> Int {
+  Int((u64(hash) << 32).mul_high(u64(slot_count)))
+}
+
+inline fn tag_of(hash: u32, offset_bits: Size) -> u32 { u32.wrap(u64(hash) <<% offset_bits) }
+
+inline fn length_at(records: [u8], start: Int) -> Int {
+  string_offset + Int(records[start + size_offset])
+}
+
+inline fn string_at(records: [u8], start: Int) -> [u8] {
+  records[start + string_offset..start + length_at(records, start)]
+}
