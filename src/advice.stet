@@ -1,7 +1,7 @@
 // Finds winning moves on the board as it's drawn, so that they name the player's own dots.
 import ./board { Board, Move }
 import ./position { Position }
-import ./search { Solver }
+import ./solver { Solver }
 import ./sums { Collector, Sums }
 
 // Returns a move that leaves the other player lost, if there is one.

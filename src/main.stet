@@ -7,7 +7,7 @@ import ./notation
 import ./position { Position }
 import ./report
 import ./rules { Capacity, Group, Rules }
-import ./search { Solver }
+import ./solver { Solver }
 
 // Solves a game of dots and curves. Each DOTS is a capacity, such as 4, or a count and a capacity,
 // such as 5x3.

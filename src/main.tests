@@ -70,7 +70,7 @@ test "all the winning moves, the value and the table's size can be asked for" wi
 
     // None of these six connections can be stranded, so any first move wins in three.
     expect verdict("2 4 --new-dot 2 --all").ends_with("Winning moves: 1-2 1-1 2-2")
-    expect verdict("3 --stats").ends_with("Positions searched: 2. Table: 2 in 42 bytes.")
+    expect verdict("4 --stats").ends_with("Positions searched: 3. Table: 3 in 62 bytes.")
   })
 }
 

@@ -4,7 +4,7 @@ import ./advice
 import ./board { Board }
 import ./notation
 import ./position { Position }
-import ./search { Solver }
+import ./solver { Solver }
 import ./sums { Collector, Sums }
 
 // Gives the canonical string of each independent part, in hex.
@@ -39,7 +39,7 @@ pub fn moves_line(board: Board, edit solver: Solver, lists_all: Bool) -> Text {
 }
 
 pub fn stats_line(solver: Solver) -> Text {
-  records = solver.table.count.with_commas()
-  bytes = solver.table.bytes_used().with_commas()
-  "Positions searched: {solver.visits.with_commas()}. Table: {records} in {bytes} bytes."
+  stats = solver.stats()
+  table = "{stats.records.with_commas()} in {stats.bytes.with_commas()} bytes"
+  "Positions searched: {stats.visits.with_commas()}. Table: {table}."
 }

@@ -1,0 +1,263 @@
+// The options of each node on the line of play that's being searched, as a stack.
+//
+// An option is the sum of lands and a Nim heap that a move leads to. Most never matter, so at first
+// a land only gets a hash, and what the table says about that hash is a hint. The search makes an
+// option *sure* before it relies on it, by giving each land its string.
+import /src/hashing { mix }
+import /src/table { Costs }
+import ./cells { Cell }
+import ./coloring { Coloring }
+import ./draft { Outcome }
+import ./facts { Fact, Facts, rules_out, value_in }
+import ./hunches { Hunches, key_for }
+import ./ordering { Orderer }
+import ./strings
+
+pub const infinite = 1 << 56
+pub const won = Costs { win: 0, loss: infinite }
+pub const lost = Costs { win: infinite, loss: 0 }
+
+// A land, whose cells and string are ranges of the stack's. It's open if its value isn't known.
+pub data Part {
+  hash: u32,
+  size: u8,
+  is_open: Bool = true,
+  string_size: u16 = 0,
+  start: Size,
+  string_start: Size = 0,
+}
+
+// How far an option's costs have got. A twin hashes like an earlier option, so it's taken to be won
+// until nothing else is left.
+pub type Stage = unjudged | guessed | searched | twin
+
+// Its lands are a range of `parts`, with the smallest first. `open_count` of them are open, and
+// `open_heap` has the others' values XORed into the heap. While a sure option has several lands,
+// the first one's value is at least `trial`.
+pub data Option {
+  first: Size,
+  limit: Size,
+  heap: u32,
+  open_heap: u32 = 0,
+  trial: u32 = 0,
+  open_count: u8 = 0,
+  stage: Stage = :unjudged,
+  is_sure: Bool = false,
+  costs: Costs = Costs { win: 1, loss: 1 },
+}
+
+// The sizes of the stack's lists.
+pub data Mark { options: Size = 0, parts: Size = 0, cells: Size = 0, strings: Size = 0 }
+
+pub type Options {
+  pub list: List<Option> = [],
+  pub readonly parts: List<Part> = [],
+  cells: List<Cell> = [],
+  strings: List<u8> = [],
+  coloring: Coloring,
+  orderer: Orderer,
+  signatures: List<u32> = [],
+}
+
+pub fn Options.new() -> Options { Options { coloring: Coloring.new(), orderer: Orderer.new() } }
+
+pub inline fn Options.land(self, part: Part) -> [Cell] {
+  @cells[part.start..part.start + part.size]
+}
+
+pub inline fn Options.string(self, part: Part) -> [u8] {
+  @strings[part.string_start..part.string_start + part.string_size]
+}
+
+pub fn Options.mark(self) -> Mark {
+  Mark { options: @list.size, parts: @parts.size, cells: @cells.size, strings: @strings.size }
+}
+
+pub fn Options.drop_to(edit self, mark: Mark) {
+  @list.truncate(mark.options)
+  @parts.truncate(mark.parts)
+  @cells.truncate(mark.cells)
+  @strings.truncate(mark.strings)
+}
+
+// Starts an option that has no lands yet.
+pub inline fn Options.begin(edit self, heap: Size) {
+  @list.push(Option { first: @parts.size, limit: @parts.size, heap: u32(heap) })
+}
+
+// These two add to the last option.
+pub inline fn Options.add_outcome(edit self, outcome: Outcome) {
+  @list[@list.size - 1].heap ^= u32(outcome.heap)
+  for index in 0..outcome.land_count {
+    land = outcome.land(index)
+    part = Part { hash: @coloring.hash(land), size: u8(land.size), start: @cells.size }
+    @cells.extend(land)
+    @add_part(part)
+  }
+}
+
+pub inline fn Options.add_part(edit self, part: Part) {
+  @parts.push(part)
+  first = @list[@list.size - 1].first
+  var at = @parts.size - 1
+  while at > first and (@parts[at - 1].size, @parts[at - 1].hash) > (part.size, part.hash) {
+    @parts.swap(at - 1, at)
+    at -= 1
+  }
+
+  // Two equal lands cancel out, since a value XORed with itself is 0.
+  if at > first and @parts[at - 1].hash == part.hash {
+    @give_string(at - 1)
+    @give_string(at)
+    if @string(@parts[at - 1]) == @string(@parts[at]) { @parts.remove_range(at - 1, at + 1) }
+  }
+
+  @list[@list.size - 1].limit = @parts.size
+}
+
+fn Options.give_string(edit self, index: Int) {
+  edit part = @parts[index]
+  if part.string_size > 0 { return }
+  edit land = @cells[part.start..part.start + part.size]
+  @orderer.put_in_order(edit land)
+  part.string_start = @strings.size
+  strings.pack(land, edit @strings)
+  part.string_size = u16(@strings.size - part.string_start)
+}
+
+// Only an option of the last node can be made sure, since its strings go on top of the stack.
+pub fn Options.make_sure(edit self, index: Int, facts: Facts) {
+  for part in @list[index].first..@list[index].limit { @give_string(part) }
+  edit option = @list[index]
+  option.is_sure = true
+  if option.stage == :twin or option.costs == won or option.costs == lost { option.forget_costs() }
+  @look_up(index, facts)
+}
+
+inline fn Option.forget_costs(edit self) {
+  (@stage, @costs) = (:unjudged, Costs { win: 1, loss: 1 })
+}
+
+// Brings an unsolved option up to date with the table.
+pub inline fn Options.look_up(edit self, index: Int, facts: Facts) {
+  edit option = @list[index]
+  var heap = option.heap, open_count: u8 = 0, open_fact: Fact = 0
+  for at in option.first..option.limit {
+    part = @parts[at]
+    fact = if option.is_sure {
+      facts.find(part.hash, @strings[part.string_start..][..part.string_size])
+    } else {
+      facts.hint(part.hash)
+    }
+
+    @parts[at].is_open = value_in(fact) is none
+    if value_in(fact) is some(value) {
+      heap ^= u32(value)
+      if option.is_sure { settle(edit option, edit @parts, at, value) }
+    } else {
+      if option.is_sure and at == option.first {
+        while rules_out(fact, option.trial) { option.trial += 1 }
+      }
+
+      open_count = open_count.saturating_add(1)
+      open_fact = fact
+    }
+  }
+
+  if open_count != option.open_count or heap != option.open_heap { option.forget_costs() }
+  (option.open_count, option.open_heap) = (open_count, heap)
+  if open_count == 0 {
+    option.costs = if heap == 0 { lost } else { won }
+  } else if open_count == 1 and rules_out(open_fact, heap) {
+    option.costs = won
+  }
+}
+
+// Puts a land's value in its place.
+inline fn settle(edit option: Option, edit parts: [Part], at: Int, value: Size) {
+  if at == option.first { option.trial = 0 } else { parts[option.first..at + 1].rotate_right(1) }
+  option.first += 1
+  option.heap ^= u32(value)
+}
+
+// Takes in the costs that a search of a sure option's first land ended with.
+pub fn Options.learn(edit self, index: Int, costs: Costs, facts: Facts) {
+  edit option = @list[index]
+  if option.limit - option.first == 1 {
+    (option.costs, option.stage) = (costs, :searched)
+    return
+  }
+
+  if costs == lost {
+    settle(edit option, edit @parts, option.first, option.trial)
+  } else if costs == won {
+    option.trial += 1
+  }
+
+  @look_up(index, facts)
+}
+
+// Marks the twins among the options from `first` on that are unsolved and not yet sure.
+pub fn Options.find_twins(edit self, first: Size) {
+  bits = u64(2 * (@list.size - first)).bit_width()
+  @signatures.clear()
+  @signatures.grow_by(1 << bits, 0)
+  for edit option in @list[first..] {
+    if option.costs.win == 0 or option.is_sure { continue }
+    var total = u64(option.open_heap)
+    for part in @parts[option.first..option.limit] {
+      total +%= if part.is_open { mix(u64(part.hash)) } else { 0 }
+    }
+
+    signature = u32.wrap(mix(total)) | 1
+    var at = Int(signature >> 1) % (1 << bits)
+    while @signatures[at] != 0 and @signatures[at] != signature { at = (at + 1) % (1 << bits) }
+    if replace(edit @signatures[at], signature) != 0 { (option.stage, option.costs) = (:twin, won) }
+  }
+}
+
+// Gives costs to an unsolved option, or raises them to what a search has found since.
+pub inline fn Options.judge(edit self, index: Int, hunches: Hunches) {
+  edit option = @list[index]
+  if option.costs.win == 0 or option.costs.loss == 0 { return }
+  parts = @parts[option.first..option.limit]
+  if option.open_count == 1 {
+    open = parts.first_where(part => part.is_open) else panic("one part is open")
+    if hunches.get(key_for(open.hash, option.open_heap)) is some(costs) {
+      // If a hunch could lower a cost that this node has raised, it might go round in circles.
+      if option.stage != :searched or costs.loss > option.costs.loss {
+        (option.costs, option.stage) = (costs, :searched)
+      }
+    }
+  }
+
+  if option.stage != :unjudged { return }
+  var breadth = 0, free = 0
+  for part in parts {
+    if not part.is_open { continue }
+    size = size_of(@cells[part.start..part.start + part.size])
+    (breadth, free) = (breadth + size.0, free + size.1)
+  }
+
+  option.stage = :guessed
+  option.costs = Costs { win: breadth, loss: breadth * (free * (4 + Int(option.open_heap)) / 2) }
+}
+
+// Returns roughly how many moves a land has, and its free connections, which say how long it can
+// last.
+fn size_of(land: [Cell]) -> (Int, Int) {
+  var breadth = 0, free = 0, start = 0, counted = u64(0)
+  for at, cell in land {
+    if counted & cells.only(cells.dot_of(cell)) == 0 {
+      free += Int(cells.free_of(cell)) + Int(cell & cells.pendant != 0)
+    }
+
+    counted |= cells.only(cells.dot_of(cell))
+    if cell & cells.ends_region != 0 {
+      breadth += (at + 1 - start) * (at + 1 - start)
+      start = at + 1
+    }
+  }
+
+  (breadth, free)
+}
