@@ -4,12 +4,15 @@
 // a land only gets a hash, and what the table says about that hash is a hint. The search makes an
 // option *sure* before it relies on it, by giving each land its string.
 import /src/hashing { mix }
+import /src/rules { Capacity }
 import /src/table { Costs }
 import ./cells { Cell }
 import ./coloring { Coloring }
 import ./draft { Outcome }
 import ./facts { Fact, Facts, rules_out, value_in }
+import ./guesses { Guesser }
 import ./hunches { Hunches, key_for }
+import ./opinions
 import ./ordering { Orderer }
 import ./strings
 
@@ -56,10 +59,13 @@ pub type Options {
   strings: List<u8> = [],
   coloring: Coloring,
   orderer: Orderer,
+  guesser: Guesser,
   signatures: List<u32> = [],
 }
 
-pub fn Options.new() -> Options { Options { coloring: Coloring.new(), orderer: Orderer.new() } }
+pub fn Options.new(new_dot: Capacity) -> Options {
+  Options { coloring: Coloring.new(), orderer: Orderer.new(), guesser: Guesser.new(new_dot) }
+}
 
 pub inline fn Options.land(self, part: Part) -> [Cell] {
   @cells[part.start..part.start + part.size]
@@ -232,32 +238,11 @@ pub inline fn Options.judge(edit self, index: Int, hunches: Hunches) {
   }
 
   if option.stage != :unjudged { return }
-  var breadth = 0, free = 0
+  var sum = opinions.of_nothing
   for part in parts {
     if not part.is_open { continue }
-    size = size_of(@cells[part.start..part.start + part.size])
-    (breadth, free) = (breadth + size.0, free + size.1)
+    sum = sum.plus(@guesser.opinion(@cells[part.start..part.start + part.size], part.hash))
   }
 
-  option.stage = :guessed
-  option.costs = Costs { win: breadth, loss: breadth * (free * (4 + Int(option.open_heap)) / 2) }
-}
-
-// Returns roughly how many moves a land has, and its free connections, which say how long it can
-// last.
-fn size_of(land: [Cell]) -> (Int, Int) {
-  var breadth = 0, free = 0, start = 0, counted = u64(0)
-  for at, cell in land {
-    if counted & cells.only(cells.dot_of(cell)) == 0 {
-      free += Int(cells.free_of(cell)) + Int(cell & cells.pendant != 0)
-    }
-
-    counted |= cells.only(cells.dot_of(cell))
-    if cell & cells.ends_region != 0 {
-      breadth += (at + 1 - start) * (at + 1 - start)
-      start = at + 1
-    }
-  }
-
-  (breadth, free)
+  (option.costs, option.stage) = (@guesser.costs_for(sum, option.open_heap), :guessed)
 }

@@ -48,7 +48,7 @@ pub fn Worker.new(new_dot: Capacity, table_limit: Limit) -> Worker {
   Worker {
     facts: Facts.new(table_limit),
     hunches: Hunches.new(),
-    options: Options.new(),
+    options: Options.new(new_dot),
     splicer: Splicer.new(new_dot),
   }
 }
