@@ -3,20 +3,21 @@
 import ./packing
 import ./position { Position }
 import ./quick/cells { TooLarge }
-import ./quick/worker { Start, Worker }
+import ./quick/team { Team }
+import ./quick/worker { Start }
 import ./rules { Capacity }
 import ./search
 import ./sums { Collector, Sums }
 import ./table { Limit }
 
-type Engine = quick(Box<Worker>) | plain(Box<search.Solver>)
+type Engine = quick(Team) | plain(Box<search.Solver>)
 
 pub type Solver { new_dot: Capacity, table_limit: Limit, engine: Engine, collector: Collector }
 
 pub data Stats { visits: Size, records: Size, bytes: Size }
 
 pub fn Solver.new(new_dot: Capacity, table_limit: Limit) -> Solver {
-  engine = Engine.quick(Box.of(Worker.new(new_dot, table_limit)))
+  engine = Engine.quick(Team.new(new_dot, table_limit))
   Solver { new_dot, table_limit, engine, collector: Collector.new() }
 }
 
@@ -56,9 +57,9 @@ fn starts_for(sums: Sums) -> List<Start> {
 pub fn Solver.stats(self) -> Stats {
   match @engine {
     :quick(quick) => Stats {
-      visits: quick.visits,
-      records: quick.facts.count,
-      bytes: quick.facts.bytes_used(),
+      visits: quick.visits(),
+      records: quick.lore.facts.count,
+      bytes: quick.lore.facts.bytes_used(),
     }
     :plain(plain) => Stats {
       visits: plain.visits,

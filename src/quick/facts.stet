@@ -100,6 +100,25 @@ pub fn Facts.record(edit self, hash: u32, string: [u8], fact: Fact, work: Size) 
   @merge(hash, string, fact, u8(u64(work).bit_width()))
 }
 
+// Moves all of another table's facts into this one.
+pub fn Facts.absorb(edit self, edit other: Facts) {
+  var at = 0
+  while at < other.records.size {
+    hash = other.records.load_le32(at)
+    (fact, worth) = (other.records[at + fact_offset], other.records[at + worth_offset])
+    @merge(hash, string_at(other.records, at), fact, worth)
+    at += length_at(other.records, at)
+  }
+
+  other.clear()
+}
+
+fn Facts.clear(edit self) {
+  @records.clear()
+  @slots.fill(0)
+  @count = 0
+}
+
 fn Facts.merge(edit self, hash: u32, string: [u8], fact: Fact, worth: u8) {
   start = @offset_of(hash, string) else @add(hash, string) else return
   @records[start + fact_offset] = combined(@records[start + fact_offset], fact)

@@ -61,3 +61,14 @@ test "a table returns all that it was told, and only a small one forgets" (entri
     expect roomy.count == model.size and tight.bytes_used() <= tight.limit
   }
 }
+
+test "one table's facts can be moved into another" {
+  var facts = Facts.new(4096), notes = Facts.new(4096)
+  facts.record(1, "a", value_is_not(0), 1)
+  notes.record(1, "a", value_is_not(1), 1)
+  notes.record(2, "b", value_is(3), 1)
+  facts.absorb(edit notes)
+  expect facts.find(1, "a") == value_is_not(0) | value_is_not(1)
+    and facts.find(2, "b") == value_is(3)
+  expect facts.count == 2 and notes.count == 0 and notes.hint(2) == 0
+}

@@ -2,29 +2,35 @@
 // they're kept by hash alone, and a newer one replaces an older one.
 import /src/table { Costs }
 
-const slot_count = 1 << 13
-
 // Costs keep their first nine bits.
-pub data Hunch { key: u32 = 0, win: u16 = 0, loss: u16 = 0 }
+data Hunch { key: u32 = 0, win: u16 = 0, loss: u16 = 0 }
 
-pub type Hunches { slots: List<Hunch> } where slots.size == slot_count
+// A slot is empty if its costs are 0.
+pub type Hunches<n> { slots: List<Hunch> } where slots.size == n
 
-pub fn Hunches.new() -> Hunches { Hunches { slots: List.filled(slot_count, Hunch {}) } }
+pub fn Hunches.new<n>() -> Hunches<n> { Hunches { slots: List.filled(n, Hunch {}) } }
 
 // The key for a land beside a Nim heap.
 pub inline fn key_for(hash: u32, heap: Size) -> u32 { hash +% (u32.wrap(heap) *% 0x9e37_79b9) }
 
-pub inline fn Hunches.get(self, key: u32) -> Costs? {
-  hunch = @slots[key % slot_count]
+pub inline fn Hunches.get<n>(self, key: u32) -> Costs? {
+  hunch = @slots[Int(key) % n]
   if hunch.key != key or hunch.win == 0 { return none }
   Costs { win: expanded(hunch.win), loss: expanded(hunch.loss) }
 }
 
 // Neither cost can be 0, which would be a proof.
-pub fn Hunches.put(edit self, key: u32, costs: Costs) {
+pub fn Hunches.put<n>(edit self, key: u32, costs: Costs) {
   require costs.win > 0, costs.loss > 0
 
-  @slots[key % slot_count] = Hunch { key, win: shortened(costs.win), loss: shortened(costs.loss) }
+  @slots[Int(key) % n] = Hunch { key, win: shortened(costs.win), loss: shortened(costs.loss) }
+}
+
+// Moves all of another cache's costs into this one.
+pub fn Hunches.absorb<n, m>(edit self, edit other: Hunches<m>) {
+  for edit hunch in other.slots {
+    if hunch.win != 0 { @slots[Int(hunch.key) % n] = replace(edit hunch, Hunch {}) }
+  }
 }
 
 inline fn shortened(cost: Size) -> u16 {

@@ -9,9 +9,10 @@ import /src/table { Costs }
 import ./cells { Cell }
 import ./coloring { Coloring }
 import ./draft { Outcome }
-import ./facts { Fact, Facts, rules_out, value_in }
+import ./facts { Fact, rules_out, value_in }
 import ./guesses { Guesser }
-import ./hunches { Hunches, key_for }
+import ./hunches { key_for }
+import ./lore { Lore, Notes }
 import ./opinions
 import ./ordering { Orderer }
 import ./strings
@@ -53,6 +54,7 @@ pub data Option {
 pub data Mark { options: Size = 0, parts: Size = 0, cells: Size = 0, strings: Size = 0 }
 
 pub type Options {
+  pub notes: Notes,
   pub list: List<Option> = [],
   pub readonly parts: List<Part> = [],
   cells: List<Cell> = [],
@@ -63,8 +65,8 @@ pub type Options {
   signatures: List<u32> = [],
 }
 
-pub fn Options.new(new_dot: Capacity) -> Options {
-  Options { coloring: Coloring.new(), orderer: Orderer.new(), guesser: Guesser.new(new_dot) }
+pub fn Options.new(new_dot: Capacity, take notes: Notes) -> Options {
+  Options { notes, coloring: Coloring.new(), orderer: Orderer.new(), guesser: Guesser.new(new_dot) }
 }
 
 pub inline fn Options.land(self, part: Part) -> [Cell] {
@@ -132,12 +134,12 @@ fn Options.give_string(edit self, index: Int) {
 }
 
 // Only an option of the last node can be made sure, since its strings go on top of the stack.
-pub fn Options.make_sure(edit self, index: Int, facts: Facts) {
+pub fn Options.make_sure(edit self, index: Int, lore: Lore) {
   for part in @list[index].first..@list[index].limit { @give_string(part) }
   edit option = @list[index]
   option.is_sure = true
   if option.stage == :twin or option.costs == won or option.costs == lost { option.forget_costs() }
-  @look_up(index, facts)
+  @look_up(index, lore)
 }
 
 inline fn Option.forget_costs(edit self) {
@@ -145,15 +147,15 @@ inline fn Option.forget_costs(edit self) {
 }
 
 // Brings an unsolved option up to date with the table.
-pub inline fn Options.look_up(edit self, index: Int, facts: Facts) {
+pub inline fn Options.look_up(edit self, index: Int, lore: Lore) {
   edit option = @list[index]
   var heap = option.heap, open_count: u8 = 0, open_fact: Fact = 0
   for at in option.first..option.limit {
     part = @parts[at]
     fact = if option.is_sure {
-      facts.find(part.hash, @strings[part.string_start..][..part.string_size])
+      lore.find(@notes, part.hash, @strings[part.string_start..][..part.string_size])
     } else {
-      facts.hint(part.hash)
+      lore.hint(@notes, part.hash)
     }
 
     @parts[at].is_open = value_in(fact) is none
@@ -186,8 +188,12 @@ inline fn settle(edit option: Option, edit parts: [Part], at: Int, value: Size) 
   option.heap ^= u32(value)
 }
 
+pub fn Options.record(edit self, part: Part, fact: Fact, work: Size) {
+  @notes.facts.record(part.hash, @strings[part.string_start..][..part.string_size], fact, work)
+}
+
 // Takes in the costs that a search of a sure option's first land ended with.
-pub fn Options.learn(edit self, index: Int, costs: Costs, facts: Facts) {
+pub fn Options.learn(edit self, index: Int, costs: Costs, lore: Lore) {
   edit option = @list[index]
   if option.limit - option.first == 1 {
     (option.costs, option.stage) = (costs, :searched)
@@ -200,7 +206,15 @@ pub fn Options.learn(edit self, index: Int, costs: Costs, facts: Facts) {
     option.trial += 1
   }
 
-  @look_up(index, facts)
+  @look_up(index, lore)
+}
+
+// The key of the node that a search of this option would start with, or near enough.
+pub inline fn Options.key_of(self, option: Option) -> u32 {
+  if option.open_count == 0 { return 0 }
+  open = @parts[option.first..option.limit].first_where(part => part.is_open)
+    else panic("a part is open")
+  key_for(open.hash, if option.open_count == 1 { option.open_heap } else { option.trial })
 }
 
 // Marks the twins among the options from `first` on that are unsolved and not yet sure.
@@ -223,13 +237,13 @@ pub fn Options.find_twins(edit self, first: Size) {
 }
 
 // Gives costs to an unsolved option, or raises them to what a search has found since.
-pub inline fn Options.judge(edit self, index: Int, hunches: Hunches) {
+pub inline fn Options.judge(edit self, index: Int, lore: Lore) {
   edit option = @list[index]
   if option.costs.win == 0 or option.costs.loss == 0 { return }
   parts = @parts[option.first..option.limit]
   if option.open_count == 1 {
     open = parts.first_where(part => part.is_open) else panic("one part is open")
-    if hunches.get(key_for(open.hash, option.open_heap)) is some(costs) {
+    if lore.hunch(@notes, key_for(open.hash, option.open_heap)) is some(costs) {
       // If a hunch could lower a cost that this node has raised, it might go round in circles.
       if option.stage != :searched or costs.loss > option.costs.loss {
         (option.costs, option.stage) = (costs, :searched)

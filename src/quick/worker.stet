@@ -6,8 +6,9 @@
 import /src/rules { Capacity }
 import /src/table { Costs, Limit }
 import ./cells { Cell }
-import ./facts { Facts }
-import ./hunches { Hunches, key_for }
+import ./facts
+import ./hunches { key_for }
+import ./lore { Lore, Notes }
 import ./options { Mark, Options, Part, infinite, lost, won }
 import ./splicing { Splicer }
 
@@ -17,7 +18,8 @@ const no_limits = Costs { win: infinite, loss: infinite }
 const dearest = infinite / 4
 
 // A node on the path, which is searched until it's solved or one of its costs reaches its limit.
-// Its options are those above `mark`. The first node has only options, and no land.
+// Its options are those above `mark`. The first node has only options, and no land. A node is
+// shared if another worker may be in it too.
 data Node {
   part: Part = Part { hash: 0, size: 0, start: 0 },
   heap: Size = 0,
@@ -25,6 +27,7 @@ data Node {
   mark: Mark = Mark {},
   chosen: Size = 0,
   entered_at: Size = 0,
+  is_shared: Bool = true,
 }
 
 // A position for the search to start from: some lands, which needn't be fully simplified, and a Nim
@@ -34,47 +37,108 @@ pub data Start { lands: List<List<Cell>>, heap: Size }
 // Ends a node's list of moves early.
 data FoundWin {}
 
+// `lost_start` is the index of a start that the player to move loses, or none if they're all won.
+pub data Answer { lost_start: Size? }
+
+// `credit` is how many more options it may make in this round.
 pub type Worker {
-  pub readonly facts: Facts,
   pub readonly visits: Size = 0,
-  hunches: Hunches,
+  pub readonly answer: Answer? = none,
+  number: Number,
+  credit: Int = 0,
   options: Options,
   splicer: Splicer,
   path: List<Node> = [],
   land: List<Cell> = [],
 }
 
-pub fn Worker.new(new_dot: Capacity, table_limit: Limit) -> Worker {
-  Worker {
-    facts: Facts.new(table_limit),
-    hunches: Hunches.new(),
-    options: Options.new(new_dot),
-    splicer: Splicer.new(new_dot),
-  }
+pub const team_size = 4
+pub type Number = Int where 0 <= it < team_size
+
+pub fn Worker.new(number: Number, new_dot: Capacity, table_limit: Limit) -> Worker {
+  options = Options.new(new_dot, Notes.new(table_limit))
+  Worker { number, options, splicer: Splicer.new(new_dot) }
 }
 
-// Returns the index of a position that the player to move loses, or none if they're all won.
-pub fn Worker.find_lost(edit self, starts: [Start]) -> Size? {
+pub fn Worker.begin(edit self, starts: [Start], lore: Lore) {
   @options.drop_to(Mark {})
-  @path = [Node {}]
+  (@path, @answer, @credit) = ([Node {}], none, 0)
   for start in starts {
     @options.begin(start.heap)
     for land in start.lands { @options.add_outcome(@splicer.simplified(land)) }
   }
 
-  @consult(0)
-  loop {
-    costs = @advance() else continue
+  @consult(0, lore)
+}
+
+// Searches for one round, which lasts for about `effort` options.
+pub fn Worker.work(edit self, lore: Lore, effort: Size) {
+  @catch_up(lore)
+  @credit += effort
+  while @credit > 0 {
+    costs = @advance(lore) else continue
     if @path.size == 1 {
-      return if costs == won { @path[0].chosen } else { none }
+      @answer = Answer { lost_start: if costs == won { @path[0].chosen } else { none } }
+      return
     }
 
-    @leave(costs)
+    @leave(costs, lore)
   }
 }
 
+// Hands over its notes, and says which nodes it's working on.
+pub fn Worker.report(edit self, edit lore: Lore) {
+  lore.absorb(edit @options.notes)
+  for node in @path[1..] { lore.claimants(node.key()) |= 1 << @number }
+}
+
+fn Node.key(self) -> u32 { key_for(@part.hash, @heap) }
+
+inline fn Worker.is_claimed(self, key: u32, lore: Lore) -> Bool {
+  lore.claimants(key) & ~(1 << @number) != 0
+}
+
+// Backs out of the first node that another worker has solved, or has found to be too dear.
+fn Worker.catch_up(edit self, lore: Lore) {
+  for depth in 1..@path.size {
+    node = @path[depth]
+    @path[depth].is_shared = @is_claimed(node.key(), lore)
+    fact = lore.facts.find(node.part.hash, @options.string(node.part))
+    is_dear = lore.hunches.get(node.key()) is some(costs) and costs.loss >= node.limits.loss
+    if is_dear or facts.value_in(fact) is not none or facts.rules_out(fact, node.heap) {
+      @options.drop_to(node.mark)
+      @path.truncate(depth)
+      return @consult(@path[depth - 1].mark.options, lore)
+    }
+  }
+}
+
+// An option that may well be lost could settle its node, so every worker goes there. Any other is a
+// chore, and those are shared out.
+inline fn is_chore(costs: Costs) -> Bool { costs.win < costs.loss / 25 }
+
+// Returns a chore, and the next lowest cost among those that are as suitable. A worker takes first
+// what's unclaimed and falls to its number, since two may choose in the same round.
+fn Worker.choose_chore(self, first: Size, lore: Lore) -> (Size, Size) {
+  var chosen = first, best = (3, infinite), second = infinite
+  for index in first..@options.list.size {
+    option = @options.list[index]
+    if option.costs.win == 0 { continue }
+    key = @options.key_of(option)
+    rank = if @is_claimed(key, lore) { 2 } else { Int(Int(key >> 16) % team_size != @number) }
+    if (rank, option.costs.loss) < best {
+      second = if rank == best.0 { best.1 } else { infinite }
+      (chosen, best) = (index, (rank, option.costs.loss))
+    } else if rank == best.0 {
+      second = min(second, option.costs.loss)
+    }
+  }
+
+  (chosen, second)
+}
+
 // Works on the last node. Returns its costs if it's finished, and otherwise enters an option.
-fn Worker.advance(edit self) -> Costs? {
+fn Worker.advance(edit self, lore: Lore) -> Costs? {
   node = @path[@path.size - 1]
   loop {
     var chosen = 0, best = infinite, second = infinite, total = 0
@@ -87,7 +151,7 @@ fn Worker.advance(edit self) -> Costs? {
     }
 
     if best == infinite {
-      if @are_all_won(node.mark.options) { return lost }
+      if @are_all_won(node.mark.options, lore) { return lost }
       continue
     }
 
@@ -95,10 +159,12 @@ fn Worker.advance(edit self) -> Costs? {
       return Costs { win: best, loss: total }
     }
 
+    is_sharing_out = node.is_shared and best > 0 and is_chore(@options.list[chosen].costs)
+    if is_sharing_out { (chosen, second) = @choose_chore(node.mark.options, lore) }
     @path[@path.size - 1].chosen = chosen
     option = @options.list[chosen]
     if not option.is_sure {
-      @make_sure(chosen)
+      @make_sure(chosen, lore)
       if @options.list[chosen].costs != option.costs { continue }
     }
 
@@ -106,25 +172,26 @@ fn Worker.advance(edit self) -> Costs? {
 
     // Letting it get a quarter dearer than the next best stops the search from dithering between
     // them.
-    @enter(chosen, Costs {
+    limits = Costs {
       win: min(node.limits.loss - total + option.costs.win, infinite),
-      loss: min(node.limits.win, second + second / 4 + 1),
-    })
+      loss: min(second + second / 4 + 1, if is_sharing_out { infinite } else { node.limits.win }),
+    }
 
+    @enter(chosen, limits, node.is_shared and not is_sharing_out, lore)
     return none
   }
 }
 
-inline fn Worker.make_sure(edit self, index: Int) {
-  @options.make_sure(index, @facts)
-  @options.judge(index, @hunches)
+inline fn Worker.make_sure(edit self, index: Int, lore: Lore) {
+  @options.make_sure(index, lore)
+  @options.judge(index, lore)
 }
 
 // Checks the options that are only thought to be won, until one isn't.
-fn Worker.are_all_won(edit self, first: Size) -> Bool {
+fn Worker.are_all_won(edit self, first: Size, lore: Lore) -> Bool {
   for index in first..@options.list.size {
     if @options.list[index].is_sure { continue }
-    @make_sure(index)
+    @make_sure(index, lore)
     if @options.list[index].costs != won { return false }
   }
 
@@ -133,7 +200,7 @@ fn Worker.are_all_won(edit self, first: Size) -> Bool {
 
 // An option with several lands is first cut down to its largest, by finding the others' values. A
 // land's value is the first heap beside which it's lost.
-fn Worker.enter(edit self, index: Int, limits: Costs) {
+fn Worker.enter(edit self, index: Int, limits: Costs, is_followed: Bool, lore: Lore) {
   option = @options.list[index]
   is_alone = option.limit - option.first == 1
   node = Node {
@@ -142,19 +209,22 @@ fn Worker.enter(edit self, index: Int, limits: Costs) {
     limits: if is_alone { limits } else { no_limits },
     mark: @options.mark(),
     entered_at: @visits,
+    is_shared: is_followed or @is_claimed(@options.key_of(option), lore),
   }
 
   @path.push(node)
   @visits += 1
+  @credit -= 2
   @land.clear()
   @land.extend(@options.land(node.part))
   @splicer.each_outcome(@land, outcome => {
+    @credit -= 1
     last = @options.list.size
     @options.begin(node.heap)
     @options.add_outcome(outcome)
-    @options.look_up(last, @facts)
+    @options.look_up(last, lore)
     if @options.list[last].costs.loss == 0 {
-      @options.make_sure(last, @facts)
+      @options.make_sure(last, lore)
       if @options.list[last].costs.loss == 0 { fail FoundWin {} }
     }
   }) catch FoundWin(_) {
@@ -164,34 +234,35 @@ fn Worker.enter(edit self, index: Int, limits: Costs) {
   for smaller in 0..node.heap {
     @options.begin(smaller)
     @options.add_part(node.part)
-    @options.look_up(@options.list.size - 1, @facts)
+    @options.look_up(@options.list.size - 1, lore)
   }
 
+  @credit -= @options.list.size - node.mark.options
   @options.find_twins(node.mark.options)
-  for at in node.mark.options..@options.list.size { @options.judge(at, @hunches) }
+  for at in node.mark.options..@options.list.size { @options.judge(at, lore) }
 }
 
-fn Worker.leave(edit self, costs: Costs) {
+fn Worker.leave(edit self, costs: Costs, lore: Lore) {
   node = @path.pop() else panic("only the first node is never left")
   if costs == won or costs == lost {
     fact = if costs == lost { facts.value_is(node.heap) } else { facts.value_is_not(node.heap) }
-    @facts.record(node.part.hash, @options.string(node.part), fact, @visits - node.entered_at)
+    @options.record(node.part, fact, @visits - node.entered_at)
   } else {
-    @hunches.put(key_for(node.part.hash, node.heap), costs)
+    @options.notes.hunches.put(node.key(), costs)
   }
 
   @options.drop_to(node.mark)
   parent = @path[@path.size - 1]
-  @options.learn(parent.chosen, costs, @facts)
+  @options.learn(parent.chosen, costs, lore)
 
   // The search may have reached other options too.
-  if @options.list[parent.chosen].costs != lost { @consult(parent.mark.options) }
+  if @options.list[parent.chosen].costs != lost { @consult(parent.mark.options, lore) }
 }
 
-fn Worker.consult(edit self, first: Size) {
+fn Worker.consult(edit self, first: Size, lore: Lore) {
   for index in first..@options.list.size {
     if @options.list[index].costs.win == 0 { continue }
-    @options.look_up(index, @facts)
-    @options.judge(index, @hunches)
+    @options.look_up(index, lore)
+    @options.judge(index, lore)
   }
 }

@@ -1,0 +1,47 @@
+// Runs the quick search on several cores. Every worker searches from the start, and they keep out
+// of each other's way.
+import /src/rules { Capacity }
+import /src/table { Limit }
+import ./lore { Lore }
+import ./worker { Start, Worker, team_size }
+
+// `effort` is how many options a worker makes in a round. Shorter rounds lose more time in waiting
+// for the last worker, and longer ones in doing what another has done.
+pub type Team {
+  pub readonly lore: Box<Lore>,
+  new_dot: Capacity,
+  effort: Size,
+  workers: List<Worker> = [],
+}
+
+pub fn Team.new(new_dot: Capacity, table_limit: Limit, effort: Size = 2000) -> Team {
+  require effort > 0
+
+  Team { lore: Box.of(Lore.new(table_limit)), new_dot, effort }
+}
+
+pub fn Team.visits(self) -> Size { @workers.sum(worker => worker.visits) }
+
+// Returns the index of a position that the player to move loses, or none if they're all won.
+pub fn Team.find_lost(edit self, starts: [Start]) -> Size? {
+  // One worker has the first round to itself, since that's enough for a small game.
+  var busy = 0
+  loop {
+    begun = replace(edit busy, if busy == 0 { 1 } else { team_size })
+    while @workers.size < busy {
+      @workers.push(Worker.new(@workers.size, @new_dot, @lore.facts.limit))
+    }
+
+    (lore, effort) = (@lore, @effort)
+    @workers[..busy].parallel_each((number, edit worker) => {
+      if number >= begun { worker.begin(starts, lore) }
+      worker.work(lore, effort)
+    })
+
+    @lore.claims.fill(0)
+    for edit worker in @workers[..busy] { worker.report(edit @lore) }
+    for worker in @workers[..busy] {
+      if worker.answer is some(answer) { return answer.lost_start }
+    }
+  }
+}
