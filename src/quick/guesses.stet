@@ -25,10 +25,10 @@ pub inline fn Guesser.opinion(edit self, land: [Cell], hash: u32) -> Opinion {
 // A proof costs more the less likely it is to exist. Costs count sixteenths of a visit, and since
 // they only steer the search, they can be capped.
 pub inline fn Guesser.costs_for(self, opinion: Opinion, heap: Size) -> Costs {
-  chance = opinion.chance_of(heap).clamp(0.02, 0.98)
+  chance = opinion.chance_of(heap).clamp(0.005, 0.98)
   Costs {
     win: (16.0 * opinion.win_cost(heap) / (1.0 - chance)).to_int_clamped(1, 1 << 48),
-    loss: (16.0 * opinion.loss_cost / chance).to_int_clamped(1, 1 << 48),
+    loss: (16.0 * opinion.loss_cost / (chance * chance.sqrt()).sqrt()).to_int_clamped(1, 1 << 48),
   }
 }
 

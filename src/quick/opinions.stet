@@ -22,6 +22,18 @@ pub inline fn Opinion.win_cost(self, heap: Size) -> F32 {
   if heap < 4 { @win_costs[heap] } else { @loss_cost }
 }
 
+// The opinion once all lower values have been ruled out. The more of a surprise that was, the more
+// the land is likely to cost, and values above 3 are far dearer than the network expects.
+pub inline fn Opinion.at_least(self, value: Size) -> Opinion {
+  var rest = self
+  for lower in 0..min(value, 4) { rest.chances[lower] = 0.0 }
+  rest.chances[4] += 0.01
+  left = rest.chances.sum()
+  for edit chance in rest.chances { chance /= left }
+  rest.loss_cost *= (1.0 + rest.chances[4] * F32(1 << (2 * (value - 3).clamp(1, 10)))) / left
+  rest
+}
+
 // Adds a larger land to a sum. The search has to find the sum's value before it turns to that land.
 pub inline fn Opinion.plus(self, larger: Opinion) -> Opinion {
   var sum = Opinion {

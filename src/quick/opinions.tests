@@ -28,3 +28,10 @@ test "a sum's value is the XOR of its lands', and the smaller is paid for in ful
     win_costs: [28.0, 18.0, 48.0, 38.0],
   }
 }
+
+test "ruling out the likeliest value makes a land dearer" {
+  opinion = Opinion { ..of_nothing, chances: [0.9, 0.1, 0.0, 0.0, 0.0], loss_cost: 100.0 }
+  expect opinion.at_least(0).loss_cost < 110.0 and opinion.at_least(1).loss_cost > 900.0
+  expect opinion.at_least(1).chance_of(0) == 0.0 and opinion.at_least(1).chance_of(1) > 0.9
+  expect opinion.at_least(5).loss_cost > opinion.at_least(4).loss_cost
+}

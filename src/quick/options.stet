@@ -146,6 +146,12 @@ inline fn Option.forget_costs(edit self) {
   (@stage, @costs) = (:unjudged, Costs { win: 1, loss: 1 })
 }
 
+// The guess for a sum rests on its first land's likeliest values, so it has to be made again.
+inline fn Option.pass_trial(edit self) {
+  @trial += 1
+  if @open_count > 1 { @forget_costs() }
+}
+
 // Brings an unsolved option up to date with the table.
 pub inline fn Options.look_up(edit self, index: Int, lore: Lore) {
   edit option = @list[index]
@@ -164,7 +170,7 @@ pub inline fn Options.look_up(edit self, index: Int, lore: Lore) {
       if option.is_sure { settle(edit option, edit @parts, at, value) }
     } else {
       if option.is_sure and at == option.first {
-        while rules_out(fact, option.trial) { option.trial += 1 }
+        while rules_out(fact, option.trial) { option.pass_trial() }
       }
 
       open_count = open_count.saturating_add(1)
@@ -203,7 +209,7 @@ pub fn Options.learn(edit self, index: Int, costs: Costs, lore: Lore) {
   if costs == lost {
     settle(edit option, edit @parts, option.first, option.trial)
   } else if costs == won {
-    option.trial += 1
+    option.pass_trial()
   }
 
   @look_up(index, lore)
@@ -253,9 +259,11 @@ pub inline fn Options.judge(edit self, index: Int, lore: Lore) {
 
   if option.stage != :unjudged { return }
   var sum = opinions.of_nothing
-  for part in parts {
+  for at, part in parts {
     if not part.is_open { continue }
-    sum = sum.plus(@guesser.opinion(@cells[part.start..part.start + part.size], part.hash))
+    opinion = @guesser.opinion(@cells[part.start..part.start + part.size], part.hash)
+    is_on_trial = at == 0 and option.open_count > 1
+    sum = sum.plus(if is_on_trial { opinion.at_least(option.trial) } else { opinion })
   }
 
   (option.costs, option.stage) = (@guesser.costs_for(sum, option.open_heap), :guessed)

@@ -170,11 +170,12 @@ fn Worker.advance(edit self, lore: Lore) -> Costs? {
 
     if best == 0 { return won }
 
-    // Letting it get a quarter dearer than the next best stops the search from dithering between
-    // them.
+    // Letting it get dearer than the next best stops the search from dithering between them. A
+    // chore will probably have to be done anyway, so it gets more slack.
+    slack = if is_chore(option.costs) { second + second / 2 } else { second / 4 }
     limits = Costs {
       win: min(node.limits.loss - total + option.costs.win, infinite),
-      loss: min(second + second / 4 + 1, if is_sharing_out { infinite } else { node.limits.win }),
+      loss: min(second + slack + 1, if is_sharing_out { infinite } else { node.limits.win }),
     }
 
     @enter(chosen, limits, node.is_shared and not is_sharing_out, lore)
