@@ -22,6 +22,9 @@ data Land { start: Size, end: Size, hash: u32, opinion: Opinion = opinions.of_no
 // A game is given up at a land with more moves than this, since no search would get through it.
 const max_moves = 1500
 
+// It's often given up at a land whose proof looks dearer than this, for the same reason.
+const hopeless_cost = 1e8
+
 // The game that's being played is `land` beside `heap`. There's none if the land is empty.
 pub type Teacher {
   rng: random.Rng,
@@ -72,6 +75,7 @@ pub fn Teacher.teach(edit self, weights: [u8], max_free: Int, effort: Int) -> Li
     }
 
     @play(is_lost: @rng.chance(F64(truth.chance_of(@heap))))
+    if truth.loss_cost > hopeless_cost and @rng.chance(0.5) { @land.clear() }
   }
 
   lessons
@@ -170,7 +174,9 @@ fn backed_up(choices: [Choice]) -> Opinion {
     if chance < 0.001 { continue }
     var sum = choices.sum(choice => three_halves(choice.opinion.win_cost(value ^ choice.heap)))
     for smaller in 0..value { sum += three_halves(min(truth.win_costs[smaller], 1e12)) }
-    log_cost += chance * (visit + sum.pow(2.0 / 3.0)).ln()
+
+    // A high value has to be looked for, among options whose values are mostly high too.
+    log_cost += chance * (visit + sum.pow(2.0 / 3.0) * if value == 4 { 4.0 } else { 1.0 }).ln()
   }
 
   // Beside a heap that's above the value, one way to win is to lower the heap.

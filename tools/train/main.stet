@@ -24,7 +24,7 @@ Options is cli.Cli { file as "FILE" }
 // In each step, each class plays until it has judged `effort` options, and then studies a batch of
 // its latest lessons. The result doesn't depend on the number of cores.
 const class_count = 4
-const effort = 2500
+const effort = 3000
 const batch_size = 512
 const lessons_kept = 200_000
 const steps_per_report = 5000
