@@ -4,7 +4,7 @@
 //
 // This runs for every move, so it's three flat loops with no branches.
 import /src/hashing { mix }
-import ./cells { Cell, Dot, dot_of, kind_of }
+import ./cells { Cell, dot_of, kind_of }
 
 const looks: List<u64> = List.filled_by(256, kind => mix(mix(u64(kind))) | 1)
 
@@ -12,67 +12,46 @@ const looks: List<u64> = List.filled_by(256, kind => mix(mix(u64(kind))) | 1)
 // each one on its boundary.
 pub type Coloring {
   pub readonly colors: [u64; 64] = [0; 64],
-  pub readonly region_hashes: [u64; 256] = [0; 256],
+  region_looks: [u64; 256] = [0; 256],
   following: [Cell; 256] = [0; 256],
 }
 
 pub fn Coloring.new() -> Coloring { Coloring {} }
 
 pub inline fn Coloring.hash(edit self, land: [Cell]) -> u32 {
-  require 1 <= land.size <= 256
+  require 1 <= land.size <= 255
 
-  @look_at_regions(land)
-  @color_dots(land)
-  u32.wrap(@hash_regions(land))
+  @color(land)
+  var total = u64(0)
+  for at, cell in land {
+    total +%= @colors[dot_of(cell)].mul_high(@colors[dot_of(@following[at])])
+  }
+
+  u32.wrap(total >> 16)
 }
 
-// Returns a word of ones if the cell lacks this flag, and of zeros if it has it.
-inline fn unless(cell: Cell, flag: Cell) -> u64 { u64(cell & flag != 0) -% 1 }
+pub inline fn Coloring.color(edit self, land: [Cell]) {
+  require 1 <= land.size <= 255
 
-inline fn Coloring.look_at_regions(edit self, land: [Cell]) {
-  require 1 <= land.size <= 256
-
-  var first = 0, region: u8 = 0, look = u64(1)
+  // A region's look adds up those of its places, and how far each is along its boundary.
+  var first: u8 = 0, region: u8 = 0, look = u64(0)
   for at, cell in land {
     is_last = cell & cells.ends_boundary != 0
-    @following[at] = land[if is_last { first } else { at + 1 }]
-    first = if is_last { at + 1 } else { first }
-    @colors[dot_of(cell)] = 0
-    look +%= looks[kind_of(cell)] <<% 1
-    @region_hashes[region] = look
+    @following[at] = land[if is_last { Int(first) } else { at + 1 }]
+    @colors[dot_of(cell)] = looks[kind_of(cell)]
+    look +%= looks[kind_of(cell)] +% u64.wrap(2 * (at - first))
+    @region_looks[region] = look | 1
+    first = if is_last { u8(at + 1) } else { first }
     region +%= u8(cell & cells.ends_region != 0)
-    look = (look & unless(cell, cells.ends_region)) | 1
+    look = if cell & cells.ends_region != 0 { 0 } else { look }
   }
-}
 
-inline fn Coloring.color_dots(edit self, land: [Cell]) {
-  require land.size <= 256
-
-  var region: u8 = 0
+  region = 0
   for at, cell in land {
     next = @following[at]
-    (own, other) = (looks[kind_of(cell)], looks[kind_of(next)])
-    side = mix((own *% other) +% @region_hashes[region])
-    @colors[dot_of(cell)] +%= side +% own
-    @colors[dot_of(next)] +%= side +% other
+    side = looks[kind_of(cell)] *% looks[kind_of(next)] *% @region_looks[region]
+    @colors[dot_of(cell)] +%= side
+    @colors[dot_of(next)] +%= side
     region +%= u8(cell & cells.ends_region != 0)
   }
-}
-
-inline fn Coloring.hash_regions(edit self, land: [Cell]) -> u64 {
-  require land.size <= 256
-
-  var region: u8 = 0, in_boundary = u64(0), in_region = u64(0), total = u64(0)
-  for at, cell in land {
-    (own, other) = (@colors[dot_of(cell)], @colors[dot_of(@following[at])])
-    in_boundary +%= own.mul_high(other)
-    in_region +%= mix(in_boundary) & ~unless(cell, cells.ends_boundary)
-    total +%= mix(in_region) & ~unless(cell, cells.ends_region)
-    @region_hashes[region] = in_region
-    region +%= u8(cell & cells.ends_region != 0)
-    in_boundary &= unless(cell, cells.ends_boundary)
-    in_region &= unless(cell, cells.ends_region)
-  }
-
-  total
 }

@@ -69,13 +69,14 @@ inline fn Draft.few_free(self, dots: Dots) -> Int {
 }
 
 // A simplified position: some lands, end to end, and a Nim heap. The rest is scratch space, with
-// each region's live dots.
+// each region's live dots, and each dot's cell.
 pub type Outcome {
   pub readonly heap: Size = 0,
   pub readonly land_count: Size = 0,
   cells: [Cell; 256] = [0; 256],
   starts: [u8; 65] = [0; 65],
   live: [Dots; 64] = [0; 64],
+  dot_cells: [Cell; 64] = [0; 64],
 }
 
 pub fn Outcome.new() -> Outcome { Outcome {} }
@@ -99,15 +100,22 @@ pub inline fn Outcome.simplify(edit self, draft: Draft) {
   @heap = u64(survey.pendants & ~survey.reached).count_ones() % 2
   each_bit(survey.small_regions, region => @fold_away(draft, edit survey, region))
 
+  for dot in 0..64 {
+    @dot_cells[dot] = u16(dot)
+      | (u16(draft.free[dot]) << 8)
+      | (if survey.pendants & only(dot) != 0 { cells.pendant } else { 0 })
+      | (if survey.shared & only(dot) != 0 { cells.shared } else { 0 })
+  }
+
   var count = 0, size = 0
   while survey.regions != 0 {
     members = @land_around(survey.regions)
     survey.regions &= ~members
     each_bit(members, region => {
       size = if survey.small_regions & only(region) != 0 {
-        @add_small_region(draft, survey, @live[region], size)
+        @add_small_region(@live[region], size)
       } else {
-        @add_region(draft, survey, draft.regions[region], size)
+        @add_region(draft, draft.regions[region], size)
       }
 
       @cells[size - 1] |= ends_region
@@ -176,22 +184,11 @@ inline fn Outcome.land_around(self, regions: u64) -> u64 {
   regions & ~others
 }
 
-inline fn cell_for(draft: Draft, survey: Survey, dot: Dot) -> Cell {
-  marks = ((survey.pendants >> dot) & 1) | (((survey.shared >> dot) & 1) << 1)
-  u16(dot) | (u16(draft.free[dot]) << 8) | (u16(marks) << 14)
-}
-
 // These two write a region at `start`, and return its end.
-inline fn Outcome.add_small_region(
-  edit self,
-  draft: Draft,
-  survey: Survey,
-  dots: Dots,
-  start: Int,
-) -> Int {
+inline fn Outcome.add_small_region(edit self, dots: Dots, start: Int) -> Int {
   var end = start
   each_bit(dots, dot => {
-    @cells[end] = cell_for(draft, survey, dot)
+    @cells[end] = @dot_cells[dot]
     end += 1
   })
 
@@ -199,19 +196,13 @@ inline fn Outcome.add_small_region(
   end
 }
 
-inline fn Outcome.add_region(
-  edit self,
-  draft: Draft,
-  survey: Survey,
-  region: Region,
-  start: Int,
-) -> Int {
+inline fn Outcome.add_region(edit self, draft: Draft, region: Region, start: Int) -> Int {
   var first = start, end = start, previous = -1
   for cell in draft.cells[region.start..region.end] {
     // A place that isn't kept is written over, which is quicker than a branch.
     dot = dot_of(cell)
     is_kept = (draft.free[dot] != 0) & (dot != previous)
-    @cells[end] = cell_for(draft, survey, dot)
+    @cells[end] = @dot_cells[dot]
     end += Int(is_kept)
     previous = if is_kept { dot } else { previous }
     if cell & ends_boundary == 0 or end == first { continue }

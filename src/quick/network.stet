@@ -7,6 +7,7 @@
 //   last     one more layer, from which come the outputs
 //
 // Weights and activations are bytes that count 64ths, and each layer's are clipped to fit.
+import /src/hashing { mix }
 import ./features { Features }
 
 pub const width = 128
@@ -40,37 +41,54 @@ pub inline fn offset_in_layer(input: Int, output: Int, outputs: Int) -> Int {
 type Sums = [i16; width]
 type Activations = [u8; width]
 
-// Scratch space, with an item for each region.
-pub type Network { own: List<Sums> = [], sent: List<Sums> = [] }
+// What a region adds to its own sums, and to each neighbor's.
+data Signals { own: Sums = [0; width], sent: Sums = [0; width] }
+
+const recent_count = 64
+
+// `regions` is scratch space. A move leaves most regions as they were, so the latest ones' signals
+// are kept, by a hash of their features.
+pub type Network {
+  regions: List<Signals> = [],
+  recent: List<Signals> = List.filled(recent_count, Signals {}),
+  recent_hashes: [u64; recent_count] = [0; recent_count],
+}
 
 pub fn Network.new() -> Network { Network {} }
+
+// Call this if the weights change.
+pub fn Network.forget(edit self) { @recent_hashes.fill(0) }
 
 pub simd fn Network.run(edit self, weights: [u8], features: Features) -> [F32; output_count] {
   require weights.size == row_count * width
 
-  @own.grow_to(features.ends.size, [0; width])
-  @sent.grow_to(features.ends.size, [0; width])
+  @regions.grow_to(features.ends.size, Signals {})
+  is_alone = features.ends.size == 1
   var start = 0
   for region, end in features.ends {
-    var sums: Sums = [0; width]
-    for row in features.rows[start..end] { add_row(edit sums, weights, row) }
-    start = end
-    activations = clipped(sums)
-    apply_layer(weights, own_layer, activations, edit @own[region])
-    if features.ends.size > 1 {
-      apply_layer(weights, neighbor_layer, activations, edit @sent[region])
+    rows = features.rows[start..end]
+    var hash = u64(is_alone)
+    for row in rows { hash +%= mix(u64(row)) }
+    slot = Int(hash % recent_count)
+    if replace(edit @recent_hashes[slot], hash) != hash {
+      find_signals(weights, rows, is_alone, edit @recent[slot])
     }
+
+    @regions[region] = @recent[slot]
+    start = end
   }
 
   for (a, b) in features.links {
-    add_sums(edit @own[a], @sent[b])
-    add_sums(edit @own[b], @sent[a])
+    (from_a, from_b) = (@regions[a].sent, @regions[b].sent)
+    add_sums(edit @regions[a].own, from_b)
+    add_sums(edit @regions[b].own, from_a)
   }
 
   var sums: Sums = [0; width]
-  for edit own in @own[..features.ends.size] {
-    add_row(edit own, weights, linked_bias)
-    for k in 0..width { sums[k] = sums[k].saturating_add(own[k].clamp(0, 255)) }
+  for region in @regions[..features.ends.size] {
+    for k in 0..width {
+      sums[k] = sums[k].saturating_add(region.own[k].clamp(0, 255))
+    }
   }
 
   for k in 0..width { sums[k] >>= 1 }
@@ -86,6 +104,17 @@ pub simd fn Network.run(edit self, weights: [u8], features: Features) -> [F32; o
   }
 
   outputs
+}
+
+inline fn find_signals(weights: [u8], rows: [u16], is_alone: Bool, edit signals: Signals) {
+  var sums: Sums = [0; width]
+  for row in rows { add_row(edit sums, weights, row) }
+  activations = clipped(sums)
+  apply_layer(weights, own_layer, activations, edit signals.own)
+  add_row(edit signals.own, weights, linked_bias)
+  if not is_alone {
+    apply_layer(weights, neighbor_layer, activations, edit signals.sent)
+  }
 }
 
 inline fn add_row(edit sums: Sums, weights: [u8], row: Int) {
@@ -104,7 +133,7 @@ inline fn clipped(sums: Sums) -> Activations {
 }
 
 simd fn apply_layer(weights: [u8], layer: Int, inputs: Activations, edit sums: Sums) {
-  totals = products<width>(weights[layer * width..], inputs)
+  totals = products<width>(weights[layer * width..][..width * width], inputs)
   for k in 0..width {
     sums[k] = i16(((totals[k] +% (unit / 2)) >> 6).clamp(-32_768, 32_767))
   }
@@ -112,9 +141,11 @@ simd fn apply_layer(weights: [u8], layer: Int, inputs: Activations, edit sums: S
 
 // 128 products of two bytes come to less than 2^22, so nothing here can wrap.
 inline fn products<n>(layer: [u8], inputs: Activations) -> [i32; n] {
+  require layer.size == n * width
+
   var totals = [i32(0); n]
   for group in 0..width / 4 {
-    bytes = layer[4 * n * group..][..4 * n]
+    bytes = layer[4 * n * group..4 * n * (group + 1)]
     for k in 0..n {
       totals[k] +%= (i32(i8.wrap(bytes[4 * k])) * i32(inputs[4 * group]))
         +% (i32(i8.wrap(bytes[4 * k + 1])) * i32(inputs[4 * group + 1]))

@@ -71,6 +71,7 @@ pub fn Judge.new() -> Judge {
 
 // Call this if the weights change.
 pub fn Judge.forget(edit self) {
+  @network.forget()
   for edit slot in @recent { slot.hash = 0 }
 }
 

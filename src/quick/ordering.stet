@@ -28,6 +28,7 @@ pub type Orderer {
   clock: Size = 0,
   last_met: [[Size; 128]; 2] = [[0; 128]; 2],
   region_starts: [Size; 65] = [0; 65],
+  region_hashes: [u64; 64] = [0; 64],
   boundaries: [Boundary; 64] = [Boundary {}; 64],
   cells: [Cell; 256] = [0; 256],
   size: Size = 0,
@@ -36,13 +37,19 @@ pub type Orderer {
 pub fn Orderer.new() -> Orderer { Orderer { coloring: Coloring.new() } }
 
 pub simd fn Orderer.put_in_order(edit self, edit land: [Cell]) {
-  _ = @coloring.hash(land)
+  @coloring.color(land)
   var left = @find_regions(land), candidates = left, exit = 0
   (@dot_count, @size) = (0, 0)
   loop {
     var best = Dot(candidates.trailing_zeros())
-    each_bit(candidates, region => {
-      if @coloring.region_hashes[region] < @coloring.region_hashes[best] { best = region }
+    each_bit(candidates & (candidates - 1), region => {
+      is_better = if @region_hashes[region] == @region_hashes[best] {
+        @hash_ranks(land, region) > @hash_ranks(land, best)
+      } else {
+        @region_hashes[region] > @region_hashes[best]
+      }
+
+      if is_better { best = region }
     })
 
     @add_region(land, best)
@@ -60,18 +67,31 @@ pub simd fn Orderer.put_in_order(edit self, edit land: [Cell]) {
   land.copy_from(@cells[..land.size])
 }
 
-// Returns the set of the land's regions.
+// Returns the set of the land's regions. A larger region gets a higher hash, so that it goes first,
+// since its order settles the most ties.
 inline fn Orderer.find_regions(edit self, land: [Cell]) -> u64 {
-  var count = 0
+  var count = 0, hash = u64(0)
   @homes.fill(0)
   for at, cell in land {
     @ranks[dot_of(cell)] = @coloring.colors[dot_of(cell)] | unwritten
     @homes[dot_of(cell)] |= only(count)
     @region_starts[count + 1] = at + 1
+    hash +%= (1 << 56) + (mix(@coloring.colors[dot_of(cell)]) >> 16)
+    @region_hashes[count] = hash
     count += Int(cell & ends_region != 0)
+    hash = if cell & ends_region != 0 { 0 } else { hash }
   }
 
   u64.max_value() >> (64 - count)
+}
+
+fn Orderer.hash_ranks(self, land: [Cell], region: Dot) -> u64 {
+  var hash = u64(0)
+  for cell in land[@region_starts[region]..@region_starts[region + 1]] {
+    hash +%= mix(@ranks[dot_of(cell)])
+  }
+
+  hash
 }
 
 inline fn Orderer.add_region(edit self, land: [Cell], region: Dot) {

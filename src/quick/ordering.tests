@@ -31,8 +31,14 @@ test "nearly every land has one order, however it's drawn" {
 }
 
 test "a symmetric land has one order" {
-  shape =
-    each("abcd|ab|cd", "abcd|abcd", "abcdef|ab|cd|ef", "abcdefgh|abef|cdgh", "ab.cd.ef|ab|cd|ef")
+  shape = each(
+    "abc|ab|ac",
+    "abcd|ab|cd",
+    "abcd|abcd",
+    "abcdef|ab|cd|ef",
+    "abcdefgh|abef|cdgh",
+    "ab.cd.ef|ab|cd|ef",
+  )
   var rng = random.new(1)
   land = examples.cells_of(samples.parse(shape, "1".repeat(8)))
   for _ in 0..20 {
