@@ -14,6 +14,8 @@ pub fn Guesser.new(new_dot: Capacity) -> Guesser {
   Guesser { judge: if new_dot == 3 { Judge.new() } else { none } }
 }
 
+pub inline fn Guesser.network_runs(self) -> Size { @judge?.runs else 0 }
+
 pub inline fn Guesser.opinion(edit self, land: [Cell], hash: u32) -> Opinion {
   if edit @judge is some(judge) {
     judge.opinion(weights, land, hash)

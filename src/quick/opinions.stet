@@ -58,8 +58,12 @@ const slot_count = 1 << 12
 data Slot { hash: u32 = 0, opinion: Opinion = of_nothing }
 
 // Asks the network, and keeps its latest answers by hash.
-pub type Judge { describer: Describer, network: Network, recent: List<Slot> }
-  where recent.size == slot_count
+pub type Judge {
+  pub readonly runs: Size = 0,
+  describer: Describer,
+  network: Network,
+  recent: List<Slot>,
+} where recent.size == slot_count
 
 pub fn Judge.new() -> Judge {
   Judge {
@@ -78,6 +82,7 @@ pub fn Judge.forget(edit self) {
 pub fn Judge.opinion(edit self, weights: [u8], land: [Cell], hash: u32) -> Opinion {
   edit slot = @recent[hash % slot_count]
   if slot.hash != hash or hash == 0 {
+    @runs += 1
     @describer.describe(land)
     outputs = @network.run(weights, @describer.features)
     slot = Slot { hash, opinion: opinion_from(outputs, @describer.features.parity % 2) }

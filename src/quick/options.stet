@@ -63,6 +63,7 @@ pub type Options {
   orderer: Orderer,
   guesser: Guesser,
   signatures: List<u32> = [],
+  cells_handled: Size = 0,
 }
 
 pub fn Options.new(new_dot: Capacity, take notes: Notes) -> Options {
@@ -76,6 +77,9 @@ pub inline fn Options.land(self, part: Part) -> [Cell] {
 pub inline fn Options.string(self, part: Part) -> [u8] {
   @strings[part.string_start..part.string_start + part.string_size]
 }
+
+// A measure of the time that's been spent, in which making an option counts about 30.
+pub inline fn Options.effort(self) -> Int { @cells_handled + 80 * @guesser.network_runs() }
 
 pub fn Options.mark(self) -> Mark {
   Mark { options: @list.size, parts: @parts.size, cells: @cells.size, strings: @strings.size }
@@ -100,6 +104,7 @@ pub inline fn Options.add_outcome(edit self, outcome: Outcome) {
     land = outcome.land(index)
     part = Part { hash: @coloring.hash(land), size: u8(land.size), start: @cells.size }
     @cells.extend(land)
+    @cells_handled += land.size + 8
     @add_part(part)
   }
 }
@@ -127,6 +132,7 @@ fn Options.give_string(edit self, index: Int) {
   edit part = @parts[index]
   if part.string_size > 0 { return }
   edit land = @cells[part.start..part.start + part.size]
+  @cells_handled += 2 * land.size + 8
   @orderer.put_in_order(edit land)
   part.string_start = @strings.size
   strings.pack(land, edit @strings)

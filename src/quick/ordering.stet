@@ -129,6 +129,13 @@ inline fn Orderer.add_region(edit self, land: [Cell], region: Dot) {
 inline fn Orderer.best_walks(edit self, boundary: [Cell], region: Dot) -> [Walk; 2] {
   var lowest = @ranks[dot_of(boundary[0])]
   if boundary.size == 1 { return [Walk { at: 0, hash: lowest }; 2] }
+  if boundary.size == 2 {
+    other = @ranks[dot_of(boundary[1])]
+    is_one_group = @homes[dot_of(boundary[0])] == @homes[dot_of(boundary[1])]
+    hash = mix(mix(min(lowest, other)) +% max(lowest, other) +% u64(is_one_group))
+    return [Walk { at: Int(other < lowest), hash }; 2]
+  }
+
   for cell in boundary { lowest = min(lowest, @ranks[dot_of(cell)]) }
 
   var walks = [Walk {}; 2]

@@ -5,8 +5,8 @@ import /src/table { Limit }
 import ./lore { Lore }
 import ./worker { Start, Worker, team_size }
 
-// `effort` is how many options a worker makes in a round. Shorter rounds lose more time in waiting
-// for the last worker, and longer ones in doing what another has done.
+// `effort` is the length of the first rounds, which get longer as the search grows. Shorter rounds
+// lose more time in waiting for the last worker, and longer ones in doing what another has done.
 pub type Team {
   pub readonly lore: Box<Lore>,
   new_dot: Capacity,
@@ -14,7 +14,7 @@ pub type Team {
   workers: List<Worker> = [],
 }
 
-pub fn Team.new(new_dot: Capacity, table_limit: Limit, effort: Size = 2000) -> Team {
+pub fn Team.new(new_dot: Capacity, table_limit: Limit, effort: Size = 5000) -> Team {
   require effort > 0
 
   Team { lore: Box.of(Lore.new(table_limit)), new_dot, effort }
@@ -32,7 +32,7 @@ pub fn Team.find_lost(edit self, starts: [Start]) -> Size? {
       @workers.push(Worker.new(@workers.size, @new_dot, @lore.facts.limit))
     }
 
-    (lore, effort) = (@lore, @effort)
+    (lore, effort) = (@lore, min(@effort + 2 * @visits(), 8 * @effort))
     @workers[..busy].parallel_each((number, edit worker) => {
       if number >= begun { worker.begin(starts, lore) }
       worker.work(lore, effort)

@@ -12,13 +12,13 @@ fn starts_for(position: Position) -> List<Start> {
 // With so little effort in a round, even a small game has all the workers in it at once.
 test "workers that share a search find the plain one's value" (seed: u64, max_free: u8) {
   game = samples.random_game(seed, max_free: 7 + Int(max_free) % 6)
-  var team = Team.new(Capacity(game.new_dot), each(256, 1 << 20), effort: each(1, 40))
+  var team = Team.new(Capacity(game.new_dot), each(256, 1 << 20), effort: each(1, 200))
   var plain = Solver.new(Capacity(game.new_dot), 1 << 20)
   expect team.find_lost(starts_for(samples.of_game(game))) == plain.value(samples.of_game(game))
 }
 
 test "each worker takes a share, and the team can be asked again" {
-  var team = Team.new(3, 1 << 20, effort: 40)
+  var team = Team.new(3, 1 << 20, effort: 200)
   for count, value in [0, 0, 0, 1, 1, 1, 0, 0] {
     starts = starts_for(samples.of_game(model.start(List.filled(count, 3), 3)))
     expect team.find_lost(starts[..2]) == value

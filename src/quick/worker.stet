@@ -40,12 +40,10 @@ data FoundWin {}
 // `lost_start` is the index of a start that the player to move loses, or none if they're all won.
 pub data Answer { lost_start: Size? }
 
-// `credit` is how many more options it may make in this round.
 pub type Worker {
   pub readonly visits: Size = 0,
   pub readonly answer: Answer? = none,
   number: Number,
-  credit: Int = 0,
   options: Options,
   splicer: Splicer,
   path: List<Node> = [],
@@ -62,7 +60,7 @@ pub fn Worker.new(number: Number, new_dot: Capacity, table_limit: Limit) -> Work
 
 pub fn Worker.begin(edit self, starts: [Start], lore: Lore) {
   @options.drop_to(Mark {})
-  (@path, @answer, @credit) = ([Node {}], none, 0)
+  (@path, @answer) = ([Node {}], none)
   for start in starts {
     @options.begin(start.heap)
     for land in start.lands { @options.add_outcome(@splicer.simplified(land)) }
@@ -71,11 +69,11 @@ pub fn Worker.begin(edit self, starts: [Start], lore: Lore) {
   @consult(0, lore)
 }
 
-// Searches for one round, which lasts for about `effort` options.
+// Searches for one round, until it has made this much effort.
 pub fn Worker.work(edit self, lore: Lore, effort: Size) {
   @catch_up(lore)
-  @credit += effort
-  while @credit > 0 {
+  end = @effort() + effort
+  while @effort() < end {
     costs = @advance(lore) else continue
     if @path.size == 1 {
       @answer = Answer { lost_start: if costs == won { @path[0].chosen } else { none } }
@@ -85,6 +83,8 @@ pub fn Worker.work(edit self, lore: Lore, effort: Size) {
     @leave(costs, lore)
   }
 }
+
+inline fn Worker.effort(self) -> Int { @options.effort() + 30 * @visits }
 
 // Hands over its notes, and says which nodes it's working on.
 pub fn Worker.report(edit self, edit lore: Lore) {
@@ -215,11 +215,9 @@ fn Worker.enter(edit self, index: Int, limits: Costs, is_followed: Bool, lore: L
 
   @path.push(node)
   @visits += 1
-  @credit -= 2
   @land.clear()
   @land.extend(@options.land(node.part))
   @splicer.each_outcome(@land, outcome => {
-    @credit -= 1
     last = @options.list.size
     @options.begin(node.heap)
     @options.add_outcome(outcome)
@@ -238,7 +236,6 @@ fn Worker.enter(edit self, index: Int, limits: Costs, is_followed: Bool, lore: L
     @options.look_up(@options.list.size - 1, lore)
   }
 
-  @credit -= @options.list.size - node.mark.options
   @options.find_twins(node.mark.options)
   for at in node.mark.options..@options.list.size { @options.judge(at, lore) }
 }
