@@ -264,4 +264,9 @@ pub simd fn descend(edit row: Row, edit moments: Moments, gradient: Row, rate: F
   }
 }
 
+// Moves a running average a little toward the row.
+pub simd fn follow(edit average: Row, row: Row) {
+  for k in 0..width { average[k] += 0.002 * (row[k] - average[k]) }
+}
+
 pub simd fn add_row(edit sum: Row, row: Row) { add_scaled(edit sum, row, 1.0) }

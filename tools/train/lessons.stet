@@ -174,9 +174,7 @@ fn backed_up(choices: [Choice]) -> Opinion {
     if chance < 0.001 { continue }
     var sum = choices.sum(choice => three_halves(choice.opinion.win_cost(value ^ choice.heap)))
     for smaller in 0..value { sum += three_halves(min(truth.win_costs[smaller], 1e12)) }
-
-    // A high value has to be looked for, among options whose values are mostly high too.
-    log_cost += chance * (visit + sum.pow(2.0 / 3.0) * if value == 4 { 4.0 } else { 1.0 }).ln()
+    log_cost += chance * (visit + sum.pow(2.0 / 3.0)).ln()
   }
 
   // Beside a heap that's above the value, one way to win is to lower the heap.

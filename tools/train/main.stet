@@ -78,6 +78,8 @@ fn main() -> u8 {
     Class { teacher: Teacher.new(seed), student: Student.new(), rng: random.new(~seed) }
   })
 
+  // The rows jitter with each step, so it's their running average that teaches and is saved.
+  var averages = copy rows
   var weights = learning.to_bytes(rows), reported = (0, 0)
   for step in 1..=options.steps {
     // A new network starts on small games, since it learns from the end backward.
@@ -93,9 +95,10 @@ fn main() -> u8 {
       }
 
       learning.descend(edit rows[index], edit moments[index], gradient, rate)
+      learning.follow(edit averages[index], rows[index])
     })
 
-    if step % 8 == 0 or step == options.steps { weights = learning.to_bytes(rows) }
+    if step % 20 == 0 or step == options.steps { weights = learning.to_bytes(averages) }
     if step % steps_per_report == 0 or step == options.steps {
       totals = (classes.sum(class => class.taught), classes.sum(class => class.agreed))
       share = 100.0 * F64(totals.1 - reported.1) / F64(totals.0 - reported.0)
