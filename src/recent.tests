@@ -9,9 +9,19 @@ test "a pair is kept if it fits" {
 
 test "strings that share a slot aren't confused" {
   var recent = Recent.new(), rival = 0
-  while slot_of("{rival}") != slot_of("a") { rival += 1 }
+  while recent.slot_of("{rival}") != recent.slot_of("a") { rival += 1 }
   recent.put("a", "first")
   expect recent.get("{rival}") is none
   recent.put("{rival}", "next")
   expect recent.get("a") is none and recent.get("{rival}")?.utf8() == "next"
+}
+
+test "it grows as it's used" {
+  var recent = Recent.new()
+  for number in 0..1000 {
+    recent.put("{number}", "x{number}")
+    expect recent.get("{number}")?.utf8() == "x{number}"
+  }
+
+  expect recent.slot_count() == 128
 }

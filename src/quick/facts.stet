@@ -9,6 +9,7 @@
 //
 // An index with open addressing finds them. When either is full, the half that's worth least is
 // forgotten.
+import /src/position { refill }
 import /src/table { Limit }
 
 // With its highest bit set, the rest is a land's Sprague-Grundy value. Otherwise it has a bit for
@@ -50,7 +51,7 @@ pub type Facts {
   pub readonly count: Size = 0,
   offset_bits: Size,
   slots: List<u32>,
-  records: List<u8> = [],
+  records: List<u8>,
 }
   // The table never grows past its limit.
   tested claim @records.size <= record_space(@limit) and 4 <= @slots.size <= max_slots(@limit)
@@ -61,7 +62,12 @@ fn max_slots(limit: Limit) -> Size { limit / 16 }
 fn record_space(limit: Limit) -> Size { limit - limit / 4 }
 
 pub fn Facts.new(limit: Limit) -> Facts {
-  Facts { limit, offset_bits: u64(record_space(limit)).bit_width(), slots: List.filled(4, 0) }
+  // Reserved memory costs nothing until it's written, and this way neither list ever has to move.
+  var slots = List<u32>(), records = List<u8>()
+  slots.reserve_exact(max_slots(limit))
+  records.reserve_exact(record_space(limit))
+  slots.grow_by(4, 0)
+  Facts { limit, offset_bits: u64(record_space(limit)).bit_width(), slots, records }
 }
 
 pub fn Facts.bytes_used(self) -> Int { @records.size + 4 * @slots.size }
@@ -134,9 +140,7 @@ fn Facts.add(edit self, hash: u32, string: [u8]) -> Size? {
 
   // The index is kept half empty while it can grow, and a quarter empty after that.
   if 2 * @count >= @slots.size and @slots.size < max_slots(@limit) {
-    size = min(2 * @slots.size, max_slots(@limit))
-    @slots = List.filled(4, 0)
-    @slots = List.filled(size, 0)
+    refill(edit @slots, min(2 * @slots.size, max_slots(@limit)), 0)
     @count = link_all(@records, edit @slots, @offset_bits)
   }
 

@@ -52,7 +52,7 @@ pub inline fn Opinion.plus(self, larger: Opinion) -> Opinion {
   sum
 }
 
-const slot_count = 1 << 12
+const slot_count = 1 << 11
 
 // A hash of 0 marks an empty slot.
 data Slot { hash: u32 = 0, opinion: Opinion = of_nothing }
