@@ -54,8 +54,8 @@ pub type Facts {
   records: List<u8>,
 }
   // The table never grows past its limit.
-  tested claim @records.size <= record_space(@limit) and 4 <= @slots.size <= max_slots(@limit)
-  tested claim @records.size + 4 * @slots.size <= @limit
+  claim @records.size <= record_space(@limit) and 4 <= @slots.size <= max_slots(@limit)
+  claim @records.size + 4 * @slots.size <= @limit
 
 // A quarter of the limit is for the index.
 fn max_slots(limit: Limit) -> Size { limit / 16 }
@@ -162,7 +162,7 @@ fn Facts.add(edit self, hash: u32, string: [u8]) -> Size? {
 // Drops records until at most `size` bytes are left. Among those of equal worth, the oldest go
 // first.
 fn keep_worthiest(edit records: List<u8>, size: Size) {
-  tested claim records.size <= size
+  claim records.size <= size
 
   var bytes_by_worth = [0; worth_levels], at = 0
   while at < records.size {

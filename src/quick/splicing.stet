@@ -233,8 +233,8 @@ inline fn Splicer.restore_ends(edit self, from: Dot, to: Dot) {
 // Takes a free connection for each end of a curve. Returns false if the dots don't have them.
 fn use_connections(edit free: [u8; 64], from: Dot, to: Dot) -> Bool {
   // No dot gives up more connections than it has, and a curve that there's room for is allowed.
-  tested claim result == ((old free)[from] >= 1 and Int((old free)[to]) >= 1 + Int(from == to))
-  tested claim every dot in 0..64 {
+  claim result == ((old free)[from] >= 1 and Int((old free)[to]) >= 1 + Int(from == to))
+  claim every dot in 0..64 {
     Int(free[dot])
       == Int((old free)[dot]) - if result { Int(dot == from) + Int(dot == to) } else { 0 }
   }
