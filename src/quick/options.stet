@@ -4,7 +4,6 @@
 // a land only gets a hash, and what the table says about that hash is a hint. The search makes an
 // option *sure* before it relies on it, by giving each land its string.
 import /src/hashing { mix }
-import /src/rules { Capacity }
 import /src/table { Costs }
 import ./cells { Cell }
 import ./coloring { Coloring }
@@ -13,7 +12,6 @@ import ./facts { Fact, rules_out, value_in }
 import ./guesses { Guesser }
 import ./hunches { key_for }
 import ./lore { Lore, Notes }
-import ./opinions
 import ./ordering { Orderer }
 import ./strings
 
@@ -66,8 +64,8 @@ pub type Options {
   cells_handled: Size = 0,
 }
 
-pub fn Options.new(new_dot: Capacity, take notes: Notes) -> Options {
-  Options { notes, coloring: Coloring.new(), orderer: Orderer.new(), guesser: Guesser.new(new_dot) }
+pub fn Options.new(take guesser: Guesser, take notes: Notes) -> Options {
+  Options { notes, coloring: Coloring.new(), orderer: Orderer.new(), guesser }
 }
 
 pub inline fn Options.land(self, part: Part) -> [Cell] {
@@ -263,14 +261,7 @@ pub inline fn Options.judge(edit self, index: Int, lore: Lore) {
     }
   }
 
-  if option.stage != :unjudged { return }
-  var sum = opinions.of_nothing
-  for at, part in parts {
-    if not part.is_open { continue }
-    opinion = @guesser.opinion(@cells[part.start..part.start + part.size], part.hash)
-    is_on_trial = at == 0 and option.open_count > 1
-    sum = sum.plus(if is_on_trial { opinion.at_least(option.trial) } else { opinion })
+  if option.stage == :unjudged {
+    (option.costs, option.stage) = (@guesser.guess(option, parts, @cells), :guessed)
   }
-
-  (option.costs, option.stage) = (@guesser.costs_for(sum, option.open_heap), :guessed)
 }

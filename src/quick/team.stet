@@ -2,6 +2,8 @@
 // of each other's way.
 import /src/rules { Capacity }
 import /src/table { Limit }
+import ./cells
+import ./guesses { Guide }
 import ./lore { Lore }
 import ./worker { Start, Worker, team_size }
 
@@ -11,6 +13,7 @@ pub type Team {
   pub readonly lore: Box<Lore>,
   new_dot: Capacity,
   effort: Size,
+  guide: Guide = :size,
   workers: List<Worker> = [],
 }
 
@@ -24,12 +27,16 @@ pub fn Team.visits(self) -> Size { @workers.sum(worker => worker.visits) }
 
 // Returns the index of a position that the player to move loses, or none if they're all won.
 pub fn Team.find_lost(edit self, starts: [Start]) -> Size? {
-  // One worker has the first round to itself, since that's enough for a small game.
+  // The later questions are about the same game.
+  if @workers.is_empty() { @guide = guesses.guide_for(@new_dot, most_free(starts)) }
+
+  // One worker has the first round to itself, since that's enough for a small game. Without the
+  // network it has them all, since the others would mostly waste their time.
   var busy = 0
   loop {
-    begun = replace(edit busy, if busy == 0 { 1 } else { team_size })
+    begun = replace(edit busy, if busy == 0 or @guide == :size { 1 } else { team_size })
     while @workers.size < busy {
-      @workers.push(Worker.new(@workers.size, @new_dot, @lore.facts.limit))
+      @workers.push(Worker.new(@workers.size, @new_dot, @guide, @lore.facts.limit))
     }
 
     (lore, effort) = (@lore, min(@effort + 2 * @visits(), 8 * @effort))
@@ -44,4 +51,13 @@ pub fn Team.find_lost(edit self, starts: [Start]) -> Size? {
       if worker.answer is some(answer) { return answer.lost_start }
     }
   }
+}
+
+fn most_free(starts: [Start]) -> u8 {
+  var most: u8 = 0
+  for start in starts {
+    for cell in start.lands.flatten() { most = max(most, cells.free_of(cell)) }
+  }
+
+  most
 }

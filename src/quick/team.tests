@@ -28,3 +28,12 @@ test "each worker takes a share, and the team can be asked again" {
   expect team.workers.size == team_size
   expect team.workers.all(worker => 10 * worker.visits > team.visits())
 }
+
+test "a game that the network hasn't learned is searched by size, by one worker" {
+  (capacity, new_dot) = each((10, 3), (9, 2))
+  position = samples.of_game(model.start([capacity, 2], new_dot))
+  var team = Team.new(Capacity(new_dot), 1 << 20, effort: 200)
+  var plain = Solver.new(Capacity(new_dot), 1 << 20)
+  expect team.find_lost(starts_for(position)) == plain.value(position)
+  expect team.guide == :size and team.workers.size == 1
+}

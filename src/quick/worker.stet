@@ -7,6 +7,7 @@ import /src/rules { Capacity }
 import /src/table { Costs, Limit }
 import ./cells { Cell }
 import ./facts
+import ./guesses { Guesser, Guide }
 import ./hunches { key_for }
 import ./lore { Lore, Notes }
 import ./options { Mark, Options, Part, infinite, lost, won }
@@ -44,6 +45,7 @@ pub type Worker {
   pub readonly visits: Size = 0,
   pub readonly answer: Answer? = none,
   number: Number,
+  guide: Guide,
   options: Options,
   splicer: Splicer,
   path: List<Node> = [],
@@ -53,9 +55,9 @@ pub type Worker {
 pub const team_size = 4
 pub type Number = Int where 0 <= it < team_size
 
-pub fn Worker.new(number: Number, new_dot: Capacity, table_limit: Limit) -> Worker {
-  options = Options.new(new_dot, Notes.new(table_limit))
-  Worker { number, options, splicer: Splicer.new(new_dot) }
+pub fn Worker.new(number: Number, new_dot: Capacity, guide: Guide, table_limit: Limit) -> Worker {
+  options = Options.new(Guesser.new(guide), Notes.new(table_limit))
+  Worker { number, guide, options, splicer: Splicer.new(new_dot) }
 }
 
 pub fn Worker.begin(edit self, starts: [Start], lore: Lore) {
@@ -114,8 +116,10 @@ fn Worker.catch_up(edit self, lore: Lore) {
 }
 
 // An option that may well be lost could settle its node, so every worker goes there. Any other is a
-// chore, and those are shared out.
-inline fn is_chore(costs: Costs) -> Bool { costs.win < costs.loss / 25 }
+// chore, and those are shared out. Only the network can tell them apart.
+inline fn Worker.is_chore(self, costs: Costs) -> Bool {
+  @guide == :network and costs.win < costs.loss / 25
+}
 
 // Returns a chore, and the next lowest cost among those that are as suitable. A worker takes first
 // what's unclaimed and falls to its number, since two may choose in the same round.
@@ -159,7 +163,7 @@ fn Worker.advance(edit self, lore: Lore) -> Costs? {
       return Costs { win: best, loss: total }
     }
 
-    is_sharing_out = node.is_shared and best > 0 and is_chore(@options.list[chosen].costs)
+    is_sharing_out = node.is_shared and best > 0 and @is_chore(@options.list[chosen].costs)
     if is_sharing_out { (chosen, second) = @choose_chore(node.mark.options, lore) }
     @path[@path.size - 1].chosen = chosen
     option = @options.list[chosen]
@@ -172,7 +176,7 @@ fn Worker.advance(edit self, lore: Lore) -> Costs? {
 
     // Letting it get dearer than the next best stops the search from dithering between them. A
     // chore will probably have to be done anyway, so it gets more slack.
-    slack = if is_chore(option.costs) { second + second / 2 } else { second / 4 }
+    slack = if @is_chore(option.costs) { second + second / 2 } else { second / 4 }
     limits = Costs {
       win: min(node.limits.loss - total + option.costs.win, infinite),
       loss: min(second + slack + 1, if is_sharing_out { infinite } else { node.limits.win }),
