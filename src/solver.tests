@@ -53,3 +53,11 @@ test "the plain search takes over when a dot has too many free connections" {
   expect solver.is_lost(start_of(1, capacity)) == (capacity / 2 % 2 == 0)
   expect (solver.engine is :plain(_)) == (capacity > 63)
 }
+
+// There are 63 dots, which fit, until a move joins the two that have room for more.
+test "the plain search takes over in the middle of a search" {
+  set_time_limit(120s)
+  position = samples.of_game(model.start(List.filled_by(63, dot => max(dot - 59, 1)), 3))
+  var solver = Solver.new(3, roomy)
+  expect not solver.is_lost(position) and solver.engine is :plain(_)
+}

@@ -2,11 +2,26 @@
 # Runs the built program on games that fill its table, or that are very long.
 set -eu
 
-# Thirteen dots need more than 1 MiB of records, so some are forgotten on the way.
+table_bytes() { sed -n 's/.* in \(.*\) bytes\.$/\1/p' out | tr -d ,; }
+
 "$PROGRAM" 13x3 --table 1 --stats > out
 grep -qx 'Player 1 is to move, and player 2 wins.' out
-bytes=$(sed -n 's/.* in \(.*\) bytes\.$/\1/p' out | tr -d ,)
-test "$bytes" -le 1048576
+test "$(table_bytes)" -le 1048576
+
+# These games need more than 1 MiB of records, so some are forgotten on the way. The second has too
+# many dots for the quick search.
+for dots in 28x3 '62x1 3x2'; do
+  "$PROGRAM" $dots --stats > out
+  test "$(table_bytes)" -gt 1048576
+  winner=$(grep '^Player' out)
+  "$PROGRAM" $dots --table 1 --stats > out
+  grep -qx "$winner" out
+  test "$(table_bytes)" -le 1048576
+done
+
+# The search goes the same way on any number of cores.
+"$PROGRAM" 14x3 -p 1-2 --stats > out
+STET_CORES=1 "$PROGRAM" 14x3 -p 1-2 --stats | cmp - out
 
 # Each move uses up two dots, so this game lasts 2,501 moves.
 "$PROGRAM" 5002x1 --new-dot 2 | grep -qx 'Winning move: 1-2'

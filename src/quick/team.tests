@@ -1,8 +1,12 @@
+import random
 import /src/model
 import /src/position { Position }
 import /src/samples
 import /src/search { Solver }
+import ./coloring { Coloring }
 import ./examples
+import ./facts
+import ./splicing { Splicer }
 
 fn starts_for(position: Position) -> List<Start> {
   lands = samples.lands(position).map(examples.cells_of)
@@ -36,4 +40,30 @@ test "a game that the network hasn't learned is searched by size, by one worker"
   var plain = Solver.new(Capacity(new_dot), 1 << 20)
   expect team.find_lost(starts_for(position)) == plain.value(position)
   expect team.guide == :size and team.workers.size == 1
+}
+
+// Returns the hash of every land that can come of these.
+fn hashes_below(starts: [Start], new_dot: Capacity) -> Set<u32> {
+  var splicer = Splicer.new(new_dot), coloring = Coloring.new(), hashes = Set<u32>()
+  var to_do = starts[0].lands.flat_map(land => examples.lands_in(splicer.simplified(land)))
+  while to_do.pop() is some(land) {
+    if not hashes.add(coloring.hash(land)) { continue }
+    splicer.each_outcome(land, outcome => to_do.append(examples.lands_in(outcome)))
+  }
+
+  hashes
+}
+
+test "the value is the same if every hash collides with a misleading record" (seed: u64) {
+  var rng = random.new(seed)
+  game = samples.random_game(seed, max_free: 9)
+  starts = starts_for(samples.of_game(game))
+  var team = Team.new(Capacity(game.new_dot), 1 << 20, effort: 200)
+  for hash in hashes_below(starts, Capacity(game.new_dot)) {
+    fact = if rng.chance(0.5) { facts.value_is(rng.below(3)) } else { u8(rng.between(1, 127)) }
+    team.lore.facts.record(hash, "", fact, 1)
+  }
+
+  var plain = Solver.new(Capacity(game.new_dot), 1 << 20)
+  expect team.find_lost(starts) == plain.value(samples.of_game(game))
 }
