@@ -5,6 +5,7 @@
 - **Who wins?** The player who draws the last curve. Sprague-Grundy values don't add up by XOR under the opposite rule.
 - **Are endless rules refused when the chosen dots allow no first move?** Yes. New dots of capacity 4 or more are refused whatever the starting dots are.
 - **How small is a small table?** 64 MiB at most, unless `--table` says otherwise. A full table forgets positions, which costs time and never changes who wins.
+- **Which move is reported when several win?** Whichever the search proves first. So tuning the search can change it, as it did for `14x3 -p 1-2`. The list from `--all` doesn't depend on the search.
 
 ## Rules that must always hold
 1. No dot ever has more curve ends than its capacity.
@@ -12,8 +13,10 @@
 3. Simplifying a position never changes who wins.
 4. Rules that could let play go on forever are refused, and every game that's accepted ends.
 5. The winner that's reported does win, and so does each move that's reported as winning.
-6. A position packs into the same short string however it was drawn, and different games never share a string.
+6. `Packed` gives a position the same short string however it was drawn. Different games never share a string, there or in the table.
 7. The position table never grows past its limit.
+8. Hashes and the network's guesses only steer the search. An answer rests on whole strings alone.
+9. The same command gives the same output, on any number of cores.
 
 ## Other rules
 - A capacity or a count is a whole number below 2^32. Zero is allowed: a dot of capacity 0 is dead, and a game with no move is lost by the player to move.
@@ -21,5 +24,6 @@
 - A place keeps its number as the game goes on. When a curve divides it, the half that a walk reaches first keeps the number.
 - A dot with several places has to be named with the place's number, even if only one would make the move legal.
 - Which winning move is reported can depend on the table's size. Dead boundaries are left on its right.
+- `--stats` adds up what all the workers searched. If the plain search took over, it counts only that.
 - Two equal lands cancel out, so `Packed` leaves both out. It says `nothing` if no land is left.
 - `--table` takes from 1 to 4096 MiB, since the table's offsets have 32 bits.
