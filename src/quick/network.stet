@@ -7,7 +7,6 @@
 //   last     one more layer, from which come the outputs
 //
 // Weights and activations are bytes that count 64ths, and each layer's are clipped to fit.
-import hint
 import /src/hashing { mix }
 import ./features { Features }
 
@@ -134,7 +133,6 @@ inline fn clipped(sums: Sums) -> Activations {
 }
 
 simd fn apply_layer(weights: [u8], layer: Int, inputs: Activations, edit sums: Sums) {
-  hint.no_inline()
   totals = products<width>(weights[layer * width..][..width * width], inputs)
   for k in 0..width {
     sums[k] = i16(((totals[k] +% (unit / 2)) >> 6).clamp(-32_768, 32_767))
