@@ -60,12 +60,13 @@ pub type Options {
   coloring: Coloring,
   orderer: Orderer,
   guesser: Guesser,
+  hash_mask: u32,
   signatures: List<u32> = [],
   cells_handled: Size = 0,
 }
 
-pub fn Options.new(take guesser: Guesser, take notes: Notes) -> Options {
-  Options { notes, coloring: Coloring.new(), orderer: Orderer.new(), guesser }
+pub fn Options.new(take guesser: Guesser, take notes: Notes, hash_mask: u32) -> Options {
+  Options { notes, coloring: Coloring.new(), orderer: Orderer.new(), guesser, hash_mask }
 }
 
 pub inline fn Options.land(self, part: Part) -> [Cell] {
@@ -100,7 +101,7 @@ pub inline fn Options.add_outcome(edit self, outcome: Outcome) {
   @list[@list.size - 1].heap ^= u32(outcome.heap)
   for index in 0..outcome.land_count {
     land = outcome.land(index)
-    part = Part { hash: @coloring.hash(land), size: u8(land.size), start: @cells.size }
+    part = Part { hash: @coloring.hash(land) & @hash_mask, size: u8(land.size), start: @cells.size }
     @cells.extend(land)
     @cells_handled += land.size + 8
     @add_part(part)

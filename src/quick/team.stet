@@ -9,18 +9,25 @@ import ./worker { Start, Worker, team_size }
 
 // `effort` is the length of the first rounds, which get longer as the search grows. Shorter rounds
 // lose more time in waiting for the last worker, and longer ones in doing what another has done.
+// `hash_mask` has the bits of a land's hash that are kept. Tests keep few, so that lands collide.
 pub type Team {
   pub readonly lore: Box<Lore>,
   new_dot: Capacity,
   effort: Size,
+  hash_mask: u32,
   guide: Guide = :size,
   workers: List<Worker> = [],
 }
 
-pub fn Team.new(new_dot: Capacity, table_limit: Limit, effort: Size = 5000) -> Team {
+pub fn Team.new(
+  new_dot: Capacity,
+  table_limit: Limit,
+  effort: Size = 5000,
+  hash_mask: u32 = 0xffff_ffff,
+) -> Team {
   require effort > 0
 
-  Team { lore: Box.of(Lore.new(table_limit)), new_dot, effort }
+  Team { lore: Box.of(Lore.new(table_limit)), new_dot, effort, hash_mask }
 }
 
 pub fn Team.visits(self) -> Size { @workers.sum(worker => worker.visits) }
@@ -36,7 +43,7 @@ pub fn Team.find_lost(edit self, starts: [Start]) -> Size? {
   loop {
     begun = replace(edit busy, if busy == 0 or @guide == :size { 1 } else { team_size })
     while @workers.size < busy {
-      @workers.push(Worker.new(@workers.size, @new_dot, @guide, @lore.facts.limit))
+      @workers.push(Worker.new(@workers.size, @new_dot, @guide, @lore.facts.limit, @hash_mask))
     }
 
     (lore, effort) = (@lore, min(@effort + 2 * @visits(), 8 * @effort))

@@ -67,3 +67,23 @@ test "the value is the same if every hash collides with a misleading record" (se
   var plain = Solver.new(Capacity(game.new_dot), 1 << 20)
   expect team.find_lost(starts) == plain.value(samples.of_game(game))
 }
+
+// With so few hashes, most options look like twins, and most hints are about some other land.
+test "the value is the same if different lands share a hash" (seed: u64, max_free: u8) {
+  game = samples.random_game(seed, max_free: 7 + Int(max_free) % 5)
+  value = Solver.new(Capacity(game.new_dot), 1 << 20).value(samples.of_game(game))
+  for hash_mask in [0, 0x8000_0001, 0xe001_0003] {
+    var team = Team.new(Capacity(game.new_dot), 1 << 20, effort: 200, hash_mask: u32(hash_mask))
+    expect team.find_lost(starts_for(samples.of_game(game))) == value
+  }
+}
+
+test "the published values of Sprouts, if every land has the same hash" {
+  var team = Team.new(3, each(512, 1 << 20), effort: 200, hash_mask: 0)
+  for count, value in [0, 0, 0, 1, 1, 1] {
+    starts = starts_for(samples.of_game(model.start(List.filled(count, 3), 3)))
+    expect team.find_lost(starts) == value
+  }
+
+  expect team.lore.facts.hint(0) != 0
+}

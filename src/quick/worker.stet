@@ -55,8 +55,14 @@ pub type Worker {
 pub const team_size = 4
 pub type Number = Int where 0 <= it < team_size
 
-pub fn Worker.new(number: Number, new_dot: Capacity, guide: Guide, table_limit: Limit) -> Worker {
-  options = Options.new(Guesser.new(guide), Notes.new(table_limit))
+pub fn Worker.new(
+  number: Number,
+  new_dot: Capacity,
+  guide: Guide,
+  table_limit: Limit,
+  hash_mask: u32,
+) -> Worker {
+  options = Options.new(Guesser.new(guide), Notes.new(table_limit), hash_mask)
   Worker { number, guide, options, splicer: Splicer.new(new_dot) }
 }
 
