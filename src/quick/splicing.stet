@@ -187,7 +187,8 @@ inline fn Splicer.add_place(edit self, cell: Cell) {
 }
 
 // Adds the place at `start`, the places of the next few steps round its boundary, and the new dot.
-inline fn Splicer.add_walk(edit self, boundary: [Cell], start: Int, steps: Int) {
+// If this and the next two were `inline`, a proof couldn't follow `visit` through all the loops.
+fn Splicer.add_walk(edit self, boundary: [Cell], start: Int, steps: Int) {
   for at in start..=start + steps {
     @add_place(boundary[if at < boundary.size { at } else { at - boundary.size }] & ~ends_boundary)
   }
@@ -195,11 +196,11 @@ inline fn Splicer.add_walk(edit self, boundary: [Cell], start: Int, steps: Int) 
   @add_place(u16(@new_dot))
 }
 
-inline fn Splicer.add_boundaries(edit self, land: [Cell], run: Run, from: Int, to: Int) {
+fn Splicer.add_boundaries(edit self, land: [Cell], run: Run, from: Int, to: Int) {
   for cell in land[run.start + from * run.size..run.start + to * run.size] { @add_place(cell) }
 }
 
-inline fn Splicer.add_side(
+fn Splicer.add_side(
   edit self,
   land: [Cell],
   boundary: [Cell],

@@ -13,6 +13,8 @@ import ./cells { Cell, Dots, dot_of, only }
 
 // Appends the string to `output`, lowest bit first.
 pub simd fn pack(land: [Cell], edit output: List<u8>) {
+  claim output.starts_with(old output) and (land.is_empty() or output.size > old output.size)
+
   var seen: Dots = 0, repeated: Dots = 0
   for cell in land {
     repeated |= seen & only(dot_of(cell))
@@ -20,7 +22,10 @@ pub simd fn pack(land: [Cell], edit output: List<u8>) {
   }
 
   var pending = u64(0), pending_bits = 0, count = 0, open: Dots = 0
-  for cell in land {
+  for at, cell in land {
+    invariant output.starts_with(old output) and 0 <= pending_bits
+    invariant at == 0 or pending_bits > 0 or output.size > old output.size
+
     dot = dot_of(cell)
     is_new = dot == count
     (code, width) = if is_new {

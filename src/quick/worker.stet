@@ -3,14 +3,17 @@
 // A node is a land beside a Nim heap. It's won if one of its options is lost, and lost if they're
 // all won, and for either the options have to be sure. A node keeps its options' costs itself, so
 // it gets there however much the table forgets.
+part proofs/worker
+
 import /src/rules { Capacity }
 import /src/table { Costs, Limit }
 import ./cells { Cell }
+import ./draft { Outcome }
 import ./facts
 import ./guesses { Guesser, Guide }
 import ./hunches { key_for }
 import ./lore { Lore, Notes }
-import ./options { Mark, Options, Part, infinite, lost, won }
+import ./options { Mark, Options, Part, infinite, is_plain, lost, won }
 import ./splicing { Splicer }
 
 const no_limits = Costs { win: infinite, loss: infinite }
@@ -51,6 +54,23 @@ pub type Worker {
   path: List<Node> = [],
   land: List<Cell> = [],
 }
+  claim is_line_of_play(@path, @options)
+
+// Only sure options can decide the last node: it's won by one that's lost, and lost if they're all
+// won. Any other costs are estimates.
+spec fn Worker.has_shown(self, costs: Costs) -> Bool {
+  node = @path.last() else return false
+  if costs == won {
+    node.mark.options <= node.chosen
+      and @options.list.get(node.chosen) is some(option)
+      and option.is_sure
+      and option.costs == lost
+  } else if costs == lost {
+    every option in @options.list[node.mark.options..] { option.is_sure and option.costs == won }
+  } else {
+    @path.size > 1 and costs.loss < infinite
+  }
+}
 
 pub const team_size = 4
 pub type Number = Int where 0 <= it < team_size
@@ -67,11 +87,17 @@ pub fn Worker.new(
 }
 
 pub fn Worker.begin(edit self, starts: [Start], lore: Lore) {
+  claim not @path.is_empty()
+
   @options.drop_to(Mark {})
   (@path, @answer) = ([Node {}], none)
   for start in starts {
     @options.begin(start.heap)
-    for land in start.lands { @options.add_outcome(@splicer.simplified(land)) }
+    for land in start.lands {
+      invariant @options.is_being_made()
+
+      @options.add_outcome(@splicer.simplified(land))
+    }
   }
 
   @consult(0, lore)
@@ -79,9 +105,13 @@ pub fn Worker.begin(edit self, starts: [Start], lore: Lore) {
 
 // Searches for one round, until it has made this much effort.
 pub fn Worker.work(edit self, lore: Lore, effort: Size) {
+  require not @path.is_empty()
+
   @catch_up(lore)
   end = @effort() + effort
   while @effort() < end {
+    invariant not @path.is_empty()
+
     costs = @advance(lore) else continue
     if @path.size == 1 {
       @answer = Answer { lost_start: if costs == won { @path[0].chosen } else { none } }
@@ -108,7 +138,11 @@ inline fn Worker.is_claimed(self, key: u32, lore: Lore) -> Bool {
 
 // Backs out of the first node that another worker has solved, or has found to be too dear.
 fn Worker.catch_up(edit self, lore: Lore) {
+  claim @path.is_empty() == (old @path).is_empty()
+
   for depth in 1..@path.size {
+    invariant @path.size == old @path.size and is_line_of_play(@path, @options)
+
     node = @path[depth]
     @path[depth].is_shared = @is_claimed(node.key(), lore)
     fact = lore.facts.find(node.part.hash, @options.string(node.part))
@@ -130,6 +164,8 @@ inline fn Worker.is_chore(self, costs: Costs) -> Bool {
 // Returns a chore, and the next lowest cost among those that are as suitable. A worker takes first
 // what's unclaimed and falls to its number, since two may choose in the same round.
 fn Worker.choose_chore(self, first: Size, lore: Lore) -> (Size, Size) {
+  claim result.0 == first or first <= result.0 < @options.list.size
+
   var chosen = first, best = (3, infinite), second = infinite
   for index in first..@options.list.size {
     option = @options.list[index]
@@ -149,10 +185,21 @@ fn Worker.choose_chore(self, first: Size, lore: Lore) -> (Size, Size) {
 
 // Works on the last node. Returns its costs if it's finished, and otherwise enters an option.
 fn Worker.advance(edit self, lore: Lore) -> Costs? {
+  claim not @path.is_empty()
+  claim if succeeds and result is some(costs) { @has_shown(costs) }
+
   node = @path[@path.size - 1]
   loop {
+    invariant is_line_of_play(@path, @options) and @is_at(node.mark.options)
+    invariant @path[@path.size - 1].limits == node.limits
+
     var chosen = 0, best = infinite, second = infinite, total = 0
     for index in node.mark.options..@options.list.size {
+      invariant best == infinite
+        or (node.mark.options <= chosen < index and @options.list[chosen].costs.loss == best)
+      invariant every at in node.mark.options..index { @options.list[at].costs.loss >= best }
+      invariant total <= dearest
+
       costs = @options.list[index].costs
       second = min(second, max(best, costs.loss))
       chosen = if costs.loss < best { index } else { chosen }
@@ -194,13 +241,26 @@ fn Worker.advance(edit self, lore: Lore) -> Costs? {
 }
 
 inline fn Worker.make_sure(edit self, index: Int, lore: Lore) {
+  proved require @path.last() is some(node) and node.mark.options <= index
+  claim @has_same_nodes(old self) and @options.changes_only(old @options, index)
+  claim 0 <= index < @options.list.size and @options.list[index].is_sure
+
   @options.make_sure(index, lore)
   @options.judge(index, lore)
 }
 
 // Checks the options that are only thought to be won, until one isn't.
 fn Worker.are_all_won(edit self, first: Size, lore: Lore) -> Bool {
+  proved require @is_at(first)
+  proved require every option in @options.list[first..] { option.costs == won }
+  claim @has_same_nodes(old self) and if result { @has_shown(lost) }
+
   for index in first..@options.list.size {
+    invariant @has_same_nodes(old self) and is_line_of_play(@path, @options)
+    invariant every at in first..@options.list.size {
+      @options.list[at].costs == won and (at >= index or @options.list[at].is_sure)
+    }
+
     if @options.list[index].is_sure { continue }
     @make_sure(index, lore)
     if @options.list[index].costs != won { return false }
@@ -212,11 +272,16 @@ fn Worker.are_all_won(edit self, first: Size, lore: Lore) -> Bool {
 // An option with several lands is first cut down to its largest, by finding the others' values. A
 // land's value is the first heap beside which it's lost.
 fn Worker.enter(edit self, index: Int, limits: Costs, is_followed: Bool, lore: Lore) {
+  require @options.list[index].first < @options.list[index].limit
+  proved require @path.last() is some(node) and node.mark.options <= node.chosen == index
+  proved require @options.list[index].is_sure
+  claim not @path.is_empty()
+
   option = @options.list[index]
   is_alone = option.limit - option.first == 1
   node = Node {
     part: @options.parts[option.first],
-    heap: if is_alone { option.heap } else { option.trial },
+    heap: option.first_heap(),
     limits: if is_alone { limits } else { no_limits },
     mark: @options.mark(),
     entered_at: @visits,
@@ -227,30 +292,60 @@ fn Worker.enter(edit self, index: Int, limits: Costs, is_followed: Bool, lore: L
   @visits += 1
   @land.clear()
   @land.extend(@options.land(node.part))
-  @splicer.each_outcome(@land, outcome => {
-    last = @options.list.size
-    @options.begin(node.heap)
-    @options.add_outcome(outcome)
-    @options.look_up(last, lore)
-    if @options.list[last].costs.loss == 0 {
-      @options.make_sure(last, lore)
-      if @options.list[last].costs.loss == 0 { fail FoundWin {} }
-    }
+  add_options(edit @options, edit @splicer, @land, node, lore)
+}
+
+// Adds an option for each move in a node's land or heap, but stops at one that's sure to be lost.
+fn add_options(edit options: Options, edit splicer: Splicer, land: [Cell], node: Node, lore: Lore) {
+  proved require node.mark == options.mark() and node.part.string_size > 0
+  proved require options.parts.has(node.part)
+  claim options.keeps_below(old options, node.mark.options)
+
+  spec before = options
+  splicer.each_outcome(land, outcome => {
+    invariant options.keeps_below(before, node.mark.options)
+      and options.list.size >= node.mark.options
+
+    add_move(edit options, outcome, node.heap, lore)
+    if options.list[options.list.size - 1].costs.loss == 0 { fail FoundWin {} }
   }) catch FoundWin(_) {
     return
   }
 
   for smaller in 0..node.heap {
-    @options.begin(smaller)
-    @options.add_part(node.part)
-    @options.look_up(@options.list.size - 1, lore)
+    invariant options.keeps_below(before, node.mark.options)
+      and options.list.size >= node.mark.options
+
+    options.begin(smaller)
+    prove options.is_same_below(before, node.mark)
+    options.add_part(node.part)
+    options.look_up(options.list.size - 1, lore)
   }
 
-  @options.find_twins(node.mark.options)
-  for at in node.mark.options..@options.list.size { @options.judge(at, lore) }
+  options.find_twins(node.mark.options)
+  for at in node.mark.options..options.list.size {
+    invariant options.keeps_below(before, node.mark.options)
+
+    options.judge(at, lore)
+  }
+}
+
+// An option that looks lost is made sure at once, since it would spare the rest of the moves.
+simd fn add_move(edit options: Options, outcome: Outcome, heap: Size, lore: Lore) {
+  claim options.list.size == old options.list.size + 1
+  claim options.keeps_below(old options, old options.list.size)
+
+  last = options.list.size
+  options.begin(heap)
+  options.add_outcome(outcome)
+  options.look_up(last, lore)
+  if options.list[last].costs.loss == 0 { options.make_sure(last, lore) }
 }
 
 fn Worker.leave(edit self, costs: Costs, lore: Lore) {
+  proved require @path.size > 1 and @has_shown(costs)
+  claim not @path.is_empty()
+
   node = @path.pop() else panic("only the first node is never left")
   if costs == won or costs == lost {
     fact = if costs == lost { facts.value_is(node.heap) } else { facts.value_is_not(node.heap) }
@@ -268,7 +363,12 @@ fn Worker.leave(edit self, costs: Costs, lore: Lore) {
 }
 
 fn Worker.consult(edit self, first: Size, lore: Lore) {
+  proved require @is_at(first)
+  claim @has_same_nodes(old self)
+
   for index in first..@options.list.size {
+    invariant @has_same_nodes(old self) and is_line_of_play(@path, @options)
+
     if @options.list[index].costs.win == 0 { continue }
     @options.look_up(index, lore)
     @options.judge(index, lore)
