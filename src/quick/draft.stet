@@ -9,6 +9,7 @@
 // - A region with two or three free connections and no neighbor is replaced by its value, and so is
 //   a pendant that has no region left.
 // - A boundary of just two unshared dots, each with one free connection, becomes one dot with two.
+import /src/values { Values }
 import ./cells { Cell, Dot, Dots, TooLarge, dot_of, each_bit, free_of, only }
 import ./cells { ends_boundary, ends_region }
 
@@ -83,6 +84,14 @@ pub fn Outcome.new() -> Outcome { Outcome {} }
 
 pub inline fn Outcome.land(self, index: Int) -> [Cell] {
   @cells[@starts[index]..@starts[index + 1]]
+}
+
+pub spec fn Outcome.value(self, values: Values) -> u64 { @value_of_first(@land_count, values) }
+
+// The value of the heap and the first few lands.
+pub spec fn Outcome.value_of_first(self, count: Int, values: Values) -> u64 {
+  if not (0 < count <= 64 and @starts[count - 1] <= @starts[count]) { return u64(@heap) }
+  @value_of_first(count - 1, values) ^ values.of_cells(@cells[@starts[count - 1]..@starts[count]])
 }
 
 // Sets of regions, and then of dots. `crowded` has the dots that are in three regions or more.

@@ -22,19 +22,19 @@ pub type Fact = u8
 const is_value: Fact = 128
 
 // Whether a fact is true of a land that has this value.
-pub spec fn is_true(fact: Fact, value: u32) -> Bool {
+pub spec fn is_true(fact: Fact, value: u64) -> Bool {
   opaque
-  if fact >= 128 { value == fact - 128 } else { value >= 7 or (fact >> value) & 1 == 0 }
+  if fact >= 128 { value == fact - 128 } else { value >= 7 or (fact >> Int(value)) & 1 == 0 }
 }
 
 pub fn value_is(value: Size) -> Fact {
-  claim every actual: u32 { is_true(result, actual) == (actual == value or value >= 128) }
+  claim every actual: u64 { is_true(result, actual) == (actual == value or value >= 128) }
 
   if value < 128 { is_value | u8(value) } else { 0 }
 }
 
 pub fn value_is_not(value: Size) -> Fact {
-  claim every actual: u32 { is_true(result, actual) == (actual != value or value >= 7) }
+  claim every actual: u64 { is_true(result, actual) == (actual != value or value >= 7) }
 
   if value < 7 { u8(1) << value } else { 0 }
 }
@@ -42,7 +42,7 @@ pub fn value_is_not(value: Size) -> Fact {
 pub inline fn value_in(fact: Fact) -> Size? {
   claim (result is none) == (fact < is_value)
   claim if result is some(value) {
-    every actual: u32 { is_true(fact, actual) == (actual == value) }
+    every actual: u64 { is_true(fact, actual) == (actual == value) }
   }
 
   if fact >= is_value { Size(fact - is_value) } else { none }
@@ -50,13 +50,13 @@ pub inline fn value_in(fact: Fact) -> Size? {
 
 // The fact can't be a value.
 pub inline fn rules_out(fact: Fact, value: Size) -> Bool {
-  claim if fact < is_value and value < 1 << 32 { result == not is_true(fact, u32(value)) }
+  claim if fact < is_value { result == not is_true(fact, u64(value)) }
 
   fact & value_is_not(value) != 0
 }
 
 pub inline fn combined(a: Fact, b: Fact) -> Fact {
-  claim every actual: u32 {
+  claim every actual: u64 {
     if is_true(a, actual) and is_true(b, actual) { is_true(result, actual) }
   }
 

@@ -2,6 +2,7 @@
 // only its own notes. The notes are merged between rounds, so nothing needs a lock, and the search
 // goes the same way on any number of cores.
 import /src/table { Costs, Limit }
+import /src/values { Values }
 import ./facts { Fact, Facts }
 import ./hunches { Hunches }
 
@@ -37,6 +38,12 @@ pub inline fn Lore.hint(self, notes: Notes, hash: u32) -> Fact {
 }
 
 pub inline fn Lore.find(self, notes: Notes, hash: u32, string: [u8]) -> Fact {
+  claim every values: Values {
+    if @facts.agrees_with(values) and notes.facts.agrees_with(values) {
+      facts.is_true(result, values.of(string))
+    }
+  }
+
   facts.combined(@facts.find(hash, string), notes.facts.find(hash, string))
 }
 

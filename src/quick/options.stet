@@ -7,6 +7,7 @@ part proofs/options
 
 import /src/hashing { mix }
 import /src/table { Costs }
+import /src/values { Values, xor_in_any_order }
 import ./cells { Cell }
 import ./coloring { Coloring }
 import ./draft { Outcome }
@@ -15,6 +16,7 @@ import ./guesses { Guesser }
 import ./hunches { key_for }
 import ./lore { Lore, Notes }
 import ./ordering { Orderer }
+import ./premises { Premise, Sum }
 import ./strings
 
 pub const infinite = 1 << 56
@@ -67,6 +69,7 @@ pub spec fn Mark.is_below(self, other: Mark) -> Bool {
     and @strings <= other.strings
 }
 
+// `sums` has what each option was when it was made.
 pub type Options {
   pub notes: Notes,
   pub readonly list: List<Option> = [],
@@ -79,6 +82,8 @@ pub type Options {
   hash_mask: u32,
   signatures: List<u32> = [],
   cells_handled: Size = 0,
+  pub readonly sums: ProofOnly<List<Sum>> = proof_only([]),
+  premises: ProofOnly<List<Premise>> = proof_only([]),
 }
   // Each land of a sure option has its whole string.
   claim every option in @list {
@@ -86,6 +91,48 @@ pub type Options {
   }
   claim every option in @list { is_plain(option.costs) }
   claim are_in_order(@list, @parts.size) and are_held(@parts, @cells, @strings)
+  claim @sums.size == @list.size
+
+pub spec fn Options.accepts(self, values: Values) -> Bool { all_hold(@premises, values) }
+
+spec fn all_hold(premises: [Premise], values: Values) -> Bool {
+  opaque
+  every premise in premises { premise.holds(values) }
+}
+
+// Each option still has the value that it was made with, and a sure one is won or lost only if its
+// value says so. Nothing is asked of a hash, or of an option that isn't sure.
+pub spec fn Options.is_right(self, values: Values) -> Bool {
+  @notes.facts.agrees_with(values)
+    and (every part in @parts { part.is_well_named(values) })
+    and every i, option in @list {
+      option.value(@parts, values) == @sums[i].value(values)
+        and if option.is_sure { is_borne_out(option.costs, @sums[i].value(values) == 0) }
+    }
+}
+
+pub spec fn is_borne_out(costs: Costs, is_lost: Bool) -> Bool {
+  if is_lost { costs != won } else { costs != lost }
+}
+
+// Whether a step has kept all that was right, for any values that meet the premises.
+pub spec fn Options.follows(self, before: Options) -> Bool {
+  every values: Values {
+    if @accepts(values) {
+      before.accepts(values) and if before.is_right(values) { @is_right(values) }
+    }
+  }
+}
+
+// The same, for a step that also relies on the lore.
+pub spec fn Options.follows_with(self, before: Options, lore: Lore) -> Bool {
+  every values: Values {
+    if @accepts(values) {
+      before.accepts(values)
+        and if before.is_right(values) and lore.facts.agrees_with(values) { @is_right(values) }
+    }
+  }
+}
 
 // Costs that look like a proof are exactly `won` or `lost`.
 pub spec fn is_plain(costs: Costs) -> Bool {
@@ -94,8 +141,21 @@ pub spec fn is_plain(costs: Costs) -> Bool {
 
 pub fn Options.new(take guesser: Guesser, take notes: Notes, hash_mask: u32) -> Options {
   claim result.list.is_empty()
+  claim every values: Values {
+    if notes.facts.agrees_with(values) { result.is_right(values) }
+  }
 
   Options { notes, coloring: Coloring.new(), orderer: Orderer.new(), guesser, hash_mask }
+}
+
+// This does nothing as the program runs.
+pub inline fn Options.suppose(edit self, premise: ProofOnly<Premise>) {
+  claim every values: Values {
+    @accepts(values) == ((old self).accepts(values) and premise.holds(values))
+  }
+
+  proof one_more_premise(@premises, premise)
+  @premises = proof_only(@premises + [premise])
 }
 
 pub inline fn Options.land(self, part: Part) -> [Cell] {
@@ -122,6 +182,9 @@ pub fn Options.drop_to(edit self, mark: Mark) {
     if (old self).can_drop_to(lower) and lower.is_below(mark) { @is_same_below(old self, lower) }
   }
 
+  claim @sums == (old @sums)[..mark.options] and @follows(old self)
+
+  @sums = proof_only(@sums[..mark.options])
   @list.truncate(mark.options)
   @parts.truncate(mark.parts)
   @cells.truncate(mark.cells)
@@ -133,7 +196,9 @@ pub inline fn Options.begin(edit self, heap: Size) {
   claim @list.size == old @list.size + 1
     and @is_being_made()
     and @keeps_below(old self, old @list.size)
+  claim @sums == old @sums + [Sum { lands: [], heap: u64(heap) }] and @follows(old self)
 
+  @sums = proof_only(@sums + [Sum { lands: [], heap: u64(heap) }])
   @list.push(Option { first: @parts.size, limit: @parts.size, heap: u32(heap) })
 }
 
@@ -141,10 +206,29 @@ pub inline fn Options.begin(edit self, heap: Size) {
 pub inline fn Options.add_outcome(edit self, outcome: Outcome) {
   proved require @is_being_made()
   claim @is_being_made() and @changes_only(old self, @list.size - 1)
+  claim every values: Values { @has_added(old self, outcome.value(values), values) }
+  claim @follows(old self)
 
   @list[@list.size - 1].heap ^= u32(outcome.heap)
+  spec last = @list.size - 1
+  @sums = proof_only(@sums.with_item_at(last, @sums[last].with_heap(u64(outcome.heap))))
+  prove every values: Values {
+    @list[last].value(@parts, values) == (old @list)[last].value(@parts, values) ^ u64(outcome.heap)
+  } by {
+    xor_in_any_order(
+      (old @list)[last].heap,
+      u64(outcome.heap),
+      value_of_parts(@parts, @list[last].first, @parts.size, values),
+    )
+  }
+
   for index in 0..outcome.land_count {
     invariant @is_being_made() and @changes_only(old self, @list.size - 1)
+    invariant every values: Values {
+      @has_added(old self, outcome.value_of_first(index, values), values)
+    }
+
+    invariant @follows(old self)
 
     land = outcome.land(index)
     part = Part {
@@ -157,6 +241,15 @@ pub inline fn Options.add_outcome(edit self, outcome: Outcome) {
     @cells.extend(land)
     @cells_handled += land.size + 8
     @add_part(part)
+    prove every values: Values {
+      @has_added(old self, outcome.value_of_first(index + 1, values), values)
+    } by {
+      xor_in_any_order(
+        (old @sums)[last].value(values),
+        outcome.value_of_first(index, values),
+        part.value(values),
+      )
+    }
   }
 }
 
@@ -164,6 +257,13 @@ pub inline fn Options.add_part(edit self, part: Part) {
   proved require @can_add(part)
   proved require @is_being_made()
   claim @is_being_made() and @changes_only(old self, @list.size - 1)
+  claim every values: Values { @has_added(old self, part.value(values), values) }
+  claim every values: Values {
+    if @accepts(values) {
+      (old self).accepts(values)
+        and if (old self).is_right(values) and part.is_well_named(values) { @is_right(values) }
+    }
+  }
 
   @parts.push(part)
   first = @list[@list.size - 1].first
@@ -171,7 +271,9 @@ pub inline fn Options.add_part(edit self, part: Part) {
   while at > first and (@parts[at - 1].size, @parts[at - 1].hash) > (part.size, part.hash) {
     invariant first <= at < @parts.size and @parts.size == old @parts.size + 1
     invariant are_held(@parts, @cells, @strings)
-    invariant every i in 0..first { @parts[i] == (old @parts)[i] }
+    invariant every i, each in @parts {
+      each == if i == at { part } else { (old @parts)[i - Int(i > at)] }
+    }
 
     @parts.swap(at - 1, at)
     at -= 1
@@ -181,10 +283,31 @@ pub inline fn Options.add_part(edit self, part: Part) {
   if at > first and @parts[at - 1].hash == part.hash {
     @give_string(at - 1)
     @give_string(at)
+    prove @string(@parts[at - 1]) == @parts[at - 1].string
+      and @string(@parts[at]) == @parts[at].string
     if @string(@parts[at - 1]) == @string(@parts[at]) { @parts.remove_range(at - 1, at + 1) }
   }
 
   @list[@list.size - 1].limit = @parts.size
+  spec last = @list.size - 1
+  @sums = proof_only(@sums.with_item_at(last, @sums[last].with_land(part.cells)))
+  prove every values: Values {
+    if @accepts(values) and part.is_well_named(values) and (old self).is_right(values) {
+      @list[last].value(@parts, values)
+        == (old @list)[last].value(old @parts, values) ^ part.value(values)
+    }
+  } by {
+    had = value_of_parts(old @parts, first, old @parts.size, values)
+    if @parts.size > old @parts.size {
+      without_part(@parts, first, @parts.size, at, old @parts, first, values)
+    } else {
+      prove (old @parts)[at - 1].value(values) == part.value(values)
+      without_part(old @parts, first, old @parts.size, at - 1, @parts, first, values)
+      xor_in_any_order(value_of_parts(@parts, first, @parts.size, values), part.value(values), 0)
+    }
+
+    xor_in_any_order(@list[last].heap, had, part.value(values))
+  }
 }
 
 fn Options.give_string(edit self, index: Int) {
@@ -192,6 +315,13 @@ fn Options.give_string(edit self, index: Int) {
   claim @list == old @list and @parts.size == old @parts.size
   claim every at, part in @parts { at == index or part == (old @parts)[at] }
   claim @cells.size == old @cells.size and @strings.size >= old @strings.size
+  claim every values: Values {
+    if @accepts(values) {
+      (old self).accepts(values)
+        and @parts[index].value(values) == (old @parts)[index].value(values)
+        and if (old @parts)[index].is_well_named(values) { @parts[index].is_well_named(values) }
+    }
+  }
 
   edit part = @parts[index]
   if part.string_size > 0 { return }
@@ -203,14 +333,17 @@ fn Options.give_string(edit self, index: Int) {
   part.string_size = u16(@strings.size - part.string_start)
   part.cells = proof_only(land)
   part.string = proof_only(@strings[part.string_start..])
+  @suppose(proof_only(:is_ordered_as((old @parts)[index].cells, @parts[index].cells)))
+  @suppose(proof_only(:has_string(@parts[index].cells, @parts[index].string)))
 }
 
 // Only an option of the last node can be made sure, since its strings go on top of the stack.
 pub fn Options.make_sure(edit self, index: Int, lore: Lore) {
   claim @changes_only(old self, index) and 0 <= index < @list.size and @list[index].is_sure
+  claim @follows_with(old self, lore)
 
   for part in @list[index].first..@list[index].limit {
-    invariant @list == old @list and @keeps_below(old self, index)
+    invariant @list == old @list and @keeps_below(old self, index) and @follows(old self)
     invariant every at in @list[index].first..part { @parts[at].string_size > 0 }
 
     @give_string(part)
@@ -236,6 +369,7 @@ inline fn Option.pass_trial(edit self) {
 pub inline fn Options.look_up(edit self, index: Int, lore: Lore) {
   claim @changes_only(old self, index)
   claim 0 <= index < @list.size and @list[index].is_sure == (old @list)[index].is_sure
+  claim @follows_with(old self, lore)
 
   edit option = @list[index]
   spec before = option
@@ -249,10 +383,31 @@ pub inline fn Options.look_up(edit self, index: Int, lore: Lore) {
       before.first <= i < before.limit or part == (old @parts)[i]
     }
 
-    invariant if option.is_sure { has_strings(option, @parts) }
+    invariant if option.is_sure {
+      has_strings(option, @parts)
+    } else {
+      option.first == before.first
+    }
+
+    invariant if option.is_sure {
+      heap == option.heap and open_count == min(at - option.first, 255)
+    }
+
+    invariant open_count == 0 or value_in(open_fact) is none
+    invariant every values: Values {
+      if (old self).is_right(values) and lore.facts.agrees_with(values) {
+        (every part in @parts { part.is_well_named(values) })
+          and option.value(@parts, values) == @sums[index].value(values)
+          and if option.is_sure {
+            is_borne_out(option.costs, @sums[index].value(values) == 0)
+              and (open_count == 0 or facts.is_true(open_fact, @parts[at - 1].value(values)))
+          }
+      }
+    }
 
     part = @parts[at]
     fact = if option.is_sure {
+      prove @strings[part.string_start..][..part.string_size] == part.string
       lore.find(@notes, part.hash, @strings[part.string_start..][..part.string_size])
     } else {
       lore.hint(@notes, part.hash)
@@ -283,12 +438,27 @@ pub inline fn Options.look_up(edit self, index: Int, lore: Lore) {
 
 // Puts a land's value in its place.
 inline fn settle(edit option: Option, edit parts: [Part], at: Int, value: Size) {
+  proved require option.first <= at < option.limit <= parts.size
+  claim every values: Values {
+    if (old parts)[at].value(values) == value {
+      option.value(parts, values) == (old option).value(old parts, values)
+    }
+  } by {
+    without_part(old parts, old option.first, option.limit, at, parts, option.first, values)
+  }
+
   if at == option.first { option.trial = 0 } else { parts[option.first..at + 1].rotate_right(1) }
   option.first += 1
   option.heap ^= u32(value)
 }
 
 pub fn Options.record(edit self, part: Part, fact: Fact, work: Size) {
+  proved require @parts.has(part) and part.string_size > 0
+  claim every values: Values {
+    if (old self).is_right(values) and facts.is_true(fact, part.value(values)) { @is_right(values) }
+  }
+
+  prove @strings[part.string_start..][..part.string_size] == part.string
   @notes.facts.record(part.hash, @strings[part.string_start..][..part.string_size], fact, work)
 }
 
@@ -297,6 +467,16 @@ pub fn Options.learn(edit self, index: Int, costs: Costs, lore: Lore) {
   proved require is_plain(costs)
   proved require @list.get(index) is some(option) and option.is_sure and option.first < option.limit
   claim @changes_only(old self, index)
+  claim every values: Values {
+    option = (old @list)[index]
+    is_lost = (old @parts)[option.first].value(values) == option.first_heap()
+    if @accepts(values)
+        and (old self).is_right(values)
+        and lore.facts.agrees_with(values)
+        and is_borne_out(costs, is_lost) {
+      @is_right(values)
+    }
+  }
 
   edit option = @list[index]
   if option.limit - option.first == 1 {
@@ -328,7 +508,7 @@ pub fn Options.find_twins(edit self, first: Size) {
     if option.is_sure { option == (old @list)[i] }
   }
 
-  claim @keeps_below(old self, first)
+  claim @keeps_below(old self, first) and @follows(old self)
 
   bits = u64(2 * (@list.size - first)).bit_width()
   @signatures.clear()
@@ -351,6 +531,7 @@ pub fn Options.find_twins(edit self, first: Size) {
 pub inline fn Options.judge(edit self, index: Int, lore: Lore) {
   claim @changes_only(old self, index)
   claim 0 <= index < @list.size and @list[index].is_sure == (old @list)[index].is_sure
+  claim @follows(old self)
 
   edit option = @list[index]
   if option.costs.win == 0 or option.costs.loss == 0 { return }

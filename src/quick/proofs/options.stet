@@ -80,3 +80,110 @@ pub spec fn Options.is_being_made(self) -> Bool {
 pub spec fn Options.can_add(self, part: Part) -> Bool {
   is_held(part, @cells, @strings) and every other in @parts { are_apart(part, other) }
 }
+
+// ## Values
+
+pub spec fn Part.value(self, values: Values) -> u64 { values.of_cells(@cells) }
+
+pub spec fn Part.is_well_named(self, values: Values) -> Bool {
+  @string_size == 0 or values.of(@string) == @value(values)
+}
+
+spec fn value_of_parts(parts: [Part], first: Int, limit: Int, values: Values) -> u64 {
+  opaque
+
+  decreases limit
+
+  if not (0 <= first < limit <= parts.size) { return 0 }
+  value_of_parts(parts, first, limit - 1, values) ^ parts[limit - 1].value(values)
+}
+
+spec fn Option.value(self, parts: [Part], values: Values) -> u64 {
+  u64(@heap) ^ value_of_parts(parts, @first, @limit, values)
+}
+
+// Whether the last option's sum has gained this value, and the others are as they were.
+pub spec fn Options.has_added(self, before: Options, value: u64, values: Values) -> Bool {
+  last = @sums.size - 1
+  @sums.size == before.sums.size
+    and last >= 0
+    and (every i in 0..last { @sums[i] == before.sums[i] })
+    and @sums[last].value(values) == before.sums[last].value(values) ^ value
+}
+
+proof fn one_more_premise(premises: [Premise], premise: Premise) {
+  claim every values: Values {
+    all_hold(premises + [premise], values) == (all_hold(premises, values) and premise.holds(values))
+  }
+}
+
+proof fn few_parts(parts: [Part], first: Int, limit: Int, values: Values) {
+  about value_of_parts(parts, first, limit, values)
+  claim if first == limit { value_of_parts(parts, first, limit, values) == 0 }
+  claim if 0 <= first < parts.size and limit == first + 1 {
+    value_of_parts(parts, first, limit, values) == parts[first].value(values)
+  }
+
+  unfold value_of_parts(parts, first, limit, values) 2
+}
+
+proof fn same_parts(a: [Part], b: [Part], first: Int, limit: Int, values: Values) {
+  about value_of_parts(a, first, limit, values), value_of_parts(b, first, limit, values)
+  claim if 0 <= first
+      and limit <= a.size
+      and limit <= b.size
+      and (every at in first..limit { a[at].value(values) == b[at].value(values) }) {
+    value_of_parts(a, first, limit, values) == value_of_parts(b, first, limit, values)
+  }
+
+  decreases limit
+
+  unfold value_of_parts(a, first, limit, values)
+  unfold value_of_parts(b, first, limit, values)
+  if 0 <= first < limit { same_parts(a, b, first, limit - 1, values) }
+}
+
+// The parts of `fewer` from `start` on are those from `first` to `limit`, but for the one at `gap`.
+proof fn without_part(
+  parts: [Part],
+  first: Int,
+  limit: Int,
+  gap: Int,
+  fewer: [Part],
+  start: Int,
+  values: Values,
+) {
+  spec end = start + limit - first - 1
+
+  require 0 <= first <= gap,
+    first < limit <= parts.size,
+    0 <= start,
+    start + min(gap, limit) - first <= fewer.size,
+    end <= fewer.size
+  require every at in first..limit {
+    at == gap or fewer[start + at - first - Int(at > gap)].value(values) == parts[at].value(values)
+  }
+
+  claim value_of_parts(parts, first, limit, values)
+    == if gap < limit {
+      value_of_parts(fewer, start, end, values) ^ parts[gap].value(values)
+    } else {
+      value_of_parts(fewer, start, end + 1, values)
+    }
+
+  decreases limit
+
+  unfold value_of_parts(parts, first, limit, values)
+  unfold value_of_parts(fewer, start, end, values)
+  unfold value_of_parts(fewer, start, end + 1, values)
+  if limit - 1 > first {
+    without_part(parts, first, limit - 1, gap, fewer, start, values)
+    if gap < limit {
+      xor_in_any_order(
+        value_of_parts(fewer, start, end - 1, values),
+        parts[gap].value(values),
+        parts[limit - 1].value(values),
+      )
+    }
+  }
+}
