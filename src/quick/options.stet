@@ -134,6 +134,13 @@ pub spec fn Options.follows_with(self, before: Options, lore: Lore) -> Bool {
   }
 }
 
+// Whether a step has only added options, and kept all that was right.
+pub spec fn Options.extends(self, before: Options, lore: Lore) -> Bool {
+  before.sums.is_prefix_of(@sums)
+    and @keeps_below(before, before.list.size)
+    and @follows_with(before, lore)
+}
+
 // Costs that look like a proof are exactly `won` or `lost`.
 pub spec fn is_plain(costs: Costs) -> Bool {
   0 < costs.loss < infinite or costs == won or costs == lost
@@ -196,7 +203,8 @@ pub inline fn Options.begin(edit self, heap: Size) {
   claim @list.size == old @list.size + 1
     and @is_being_made()
     and @keeps_below(old self, old @list.size)
-  claim @sums == old @sums + [Sum { lands: [], heap: u64(heap) }] and @follows(old self)
+  claim (old @sums).is_prefix_of(@sums) and @follows(old self)
+  claim every values: Values { @sums[@sums.size - 1].value(values) == heap }
 
   @sums = proof_only(@sums + [Sum { lands: [], heap: u64(heap) }])
   @list.push(Option { first: @parts.size, limit: @parts.size, heap: u32(heap) })

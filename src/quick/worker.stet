@@ -7,13 +7,15 @@ part proofs/worker
 
 import /src/rules { Capacity }
 import /src/table { Costs, Limit }
+import /src/values { Values, xor_in_any_order }
 import ./cells { Cell }
 import ./draft { Outcome }
 import ./facts
 import ./guesses { Guesser, Guide }
 import ./hunches { key_for }
 import ./lore { Lore, Notes }
-import ./options { Mark, Options, Part, infinite, is_plain, lost, won }
+import ./options { Mark, Options, Part, infinite, is_borne_out, lost, won }
+import ./premises { Premise, Sum, value_of_lands }
 import ./splicing { Splicer }
 
 const no_limits = Costs { win: infinite, loss: infinite }
@@ -38,11 +40,21 @@ data Node {
 // heap.
 pub data Start { lands: List<List<Cell>>, heap: Size }
 
+// The player to move loses just if the lands' values XOR to the heap.
+pub spec fn Start.is_lost(self, values: Values) -> Bool { value_of_lands(@lands, values) == @heap }
+
 // Ends a node's list of moves early.
 data FoundWin {}
 
 // `lost_start` is the index of a start that the player to move loses, or none if they're all won.
 pub data Answer { lost_start: Size? }
+
+pub spec fn is_answer(lost_start: Size?, starts: [Start], values: Values) -> Bool {
+  match lost_start {
+    some(index) => index < starts.size and starts[index].is_lost(values)
+    none => every start in starts { not start.is_lost(values) }
+  }
+}
 
 pub type Worker {
   pub readonly visits: Size = 0,
@@ -53,8 +65,27 @@ pub type Worker {
   splicer: Splicer,
   path: List<Node> = [],
   land: List<Cell> = [],
+  pub readonly starts: ProofOnly<List<Start>> = proof_only([]),
 }
   claim is_line_of_play(@path, @options)
+
+pub spec fn Worker.accepts(self, values: Values) -> Bool { @options.accepts(values) }
+
+pub spec fn Worker.is_right(self, values: Values) -> Bool {
+  @options.is_right(values)
+    and @has_right_options(values)
+    and if @answer is some(answer) { is_answer(answer.lost_start, @starts, values) }
+}
+
+// Whether a step has kept all that was right, for any values that meet the premises.
+pub spec fn Worker.follows(self, before: Worker, lore: Lore) -> Bool {
+  every values: Values {
+    if @accepts(values) {
+      before.accepts(values)
+        and if before.is_right(values) and lore.facts.agrees_with(values) { @is_right(values) }
+    }
+  }
+}
 
 // Only sure options can decide the last node: it's won by one that's lost, and lost if they're all
 // won. Any other costs are estimates.
@@ -82,35 +113,80 @@ pub fn Worker.new(
   table_limit: Limit,
   hash_mask: u32,
 ) -> Worker {
+  claim every values: Values { result.is_right(values) }
+
   options = Options.new(Guesser.new(guide), Notes.new(table_limit), hash_mask)
   Worker { number, guide, options, splicer: Splicer.new(new_dot) }
 }
 
 pub fn Worker.begin(edit self, starts: [Start], lore: Lore) {
-  claim not @path.is_empty()
+  claim if succeeds {
+    not @path.is_empty() and @starts == starts and @follows(old self, lore)
+  }
 
   @options.drop_to(Mark {})
-  (@path, @answer) = ([Node {}], none)
-  for start in starts {
-    @options.begin(start.heap)
-    for land in start.lands {
-      invariant @options.is_being_made()
-
-      @options.add_outcome(@splicer.simplified(land))
+  (@path, @answer, @starts) = ([Node {}], none, proof_only(starts))
+  for done, start in starts {
+    invariant @options.list.size == done and @options.follows(old @options)
+    invariant every values: Values {
+      if @options.accepts(values) { are_starts(@options.sums, starts[..done], values) }
     }
+
+    add_start(edit @options, edit @splicer, start)
   }
 
   @consult(0, lore)
 }
 
+fn add_start(edit options: Options, edit splicer: Splicer, start: Start) {
+  spec last = old options.sums.size
+  claim (old options.sums).is_prefix_of(options.sums) and options.sums.size == last + 1
+  claim options.follows(old options)
+  claim every values: Values {
+    if succeeds and options.accepts(values) {
+      (options.sums[last].value(values) == 0) == start.is_lost(values)
+    }
+  }
+
+  options.begin(start.heap)
+  for done, land in start.lands {
+    invariant options.is_being_made() and options.follows(old options)
+    invariant (old options.sums).is_prefix_of(options.sums) and options.sums.size == last + 1
+    invariant every values: Values {
+      if options.accepts(values) {
+        options.sums[last].value(values)
+          == u64(start.heap) ^ value_of_lands(start.lands[..done], values)
+      }
+    }
+
+    outcome = splicer.simplified(land)
+    options.suppose(proof_only(:simplifies_to(land, outcome)))
+    options.add_outcome(outcome)
+    prove start.lands[..done + 1][..done] == start.lands[..done]
+    prove every values: Values {
+      if options.accepts(values) {
+        options.sums[last].value(values)
+          == u64(start.heap) ^ value_of_lands(start.lands[..done + 1], values)
+      }
+    } by {
+      xor_in_any_order(
+        u64(start.heap),
+        value_of_lands(start.lands[..done], values),
+        values.of_cells(land),
+      )
+    }
+  }
+}
+
 // Searches for one round, until it has made this much effort.
 pub fn Worker.work(edit self, lore: Lore, effort: Size) {
   require not @path.is_empty()
+  claim if succeeds { @starts == old @starts and @follows(old self, lore) }
 
   @catch_up(lore)
   end = @effort() + effort
   while @effort() < end {
-    invariant not @path.is_empty()
+    invariant not @path.is_empty() and @follows(old self, lore)
 
     costs = @advance(lore) else continue
     if @path.size == 1 {
@@ -126,6 +202,14 @@ inline fn Worker.effort(self) -> Int { @options.effort() + 30 * @visits }
 
 // Hands over its notes, and says which nodes it's working on.
 pub fn Worker.report(edit self, edit lore: Lore) {
+  claim @answer == old @answer and @starts == old @starts
+  claim every values: Values {
+    @accepts(values) == (old self).accepts(values)
+      and if (old self).is_right(values) and (old lore).facts.agrees_with(values) {
+        @is_right(values) and lore.facts.agrees_with(values)
+      }
+  }
+
   lore.absorb(edit @options.notes)
   for node in @path[1..] { lore.claimants(node.key()) |= 1 << @number }
 }
@@ -138,21 +222,35 @@ inline fn Worker.is_claimed(self, key: u32, lore: Lore) -> Bool {
 
 // Backs out of the first node that another worker has solved, or has found to be too dear.
 fn Worker.catch_up(edit self, lore: Lore) {
-  claim @path.is_empty() == (old @path).is_empty()
+  claim @path.is_empty() == (old @path).is_empty() and @follows(old self, lore)
 
   for depth in 1..@path.size {
     invariant @path.size == old @path.size and is_line_of_play(@path, @options)
+    invariant @follows(old self, lore)
 
     node = @path[depth]
     @path[depth].is_shared = @is_claimed(node.key(), lore)
     fact = lore.facts.find(node.part.hash, @options.string(node.part))
     is_dear = lore.hunches.get(node.key()) is some(costs) and costs.loss >= node.limits.loss
     if is_dear or facts.value_in(fact) is not none or facts.rules_out(fact, node.heap) {
-      @options.drop_to(node.mark)
-      @path.truncate(depth)
+      @back_out(depth)
       return @consult(@path[depth - 1].mark.options, lore)
     }
   }
+}
+
+// Drops the node at this depth, and all that come after it.
+inline fn Worker.back_out(edit self, depth: Size) {
+  proved require 0 < depth < @path.size
+  claim @path == (old @path)[..depth]
+    and @options.is_same_below(old @options, (old @path)[depth].mark)
+  claim every values: Values {
+    @accepts(values) == (old self).accepts(values)
+      and if @accepts(values) and (old self).is_right(values) { @is_right(values) }
+  }
+
+  @options.drop_to(@path[depth].mark)
+  @path.truncate(depth)
 }
 
 // An option that may well be lost could settle its node, so every worker goes there. Any other is a
@@ -187,11 +285,13 @@ fn Worker.choose_chore(self, first: Size, lore: Lore) -> (Size, Size) {
 fn Worker.advance(edit self, lore: Lore) -> Costs? {
   claim not @path.is_empty()
   claim if succeeds and result is some(costs) { @has_shown(costs) }
+  claim if succeeds { @follows(old self, lore) }
 
   node = @path[@path.size - 1]
   loop {
     invariant is_line_of_play(@path, @options) and @is_at(node.mark.options)
     invariant @path[@path.size - 1].limits == node.limits
+    invariant @follows(old self, lore)
 
     var chosen = 0, best = infinite, second = infinite, total = 0
     for index in node.mark.options..@options.list.size {
@@ -244,6 +344,7 @@ inline fn Worker.make_sure(edit self, index: Int, lore: Lore) {
   proved require @path.last() is some(node) and node.mark.options <= index
   claim @has_same_nodes(old self) and @options.changes_only(old @options, index)
   claim 0 <= index < @options.list.size and @options.list[index].is_sure
+  claim @options.follows_with(old @options, lore)
 
   @options.make_sure(index, lore)
   @options.judge(index, lore)
@@ -254,9 +355,11 @@ fn Worker.are_all_won(edit self, first: Size, lore: Lore) -> Bool {
   proved require @is_at(first)
   proved require every option in @options.list[first..] { option.costs == won }
   claim @has_same_nodes(old self) and if result { @has_shown(lost) }
+  claim @options.follows_with(old @options, lore)
 
   for index in first..@options.list.size {
     invariant @has_same_nodes(old self) and is_line_of_play(@path, @options)
+    invariant @options.follows_with(old @options, lore)
     invariant every at in first..@options.list.size {
       @options.list[at].costs == won and (at >= index or @options.list[at].is_sure)
     }
@@ -275,7 +378,7 @@ fn Worker.enter(edit self, index: Int, limits: Costs, is_followed: Bool, lore: L
   require @options.list[index].first < @options.list[index].limit
   proved require @path.last() is some(node) and node.mark.options <= node.chosen == index
   proved require @options.list[index].is_sure
-  claim not @path.is_empty()
+  claim not @path.is_empty() and if succeeds { @follows(old self, lore) }
 
   option = @options.list[index]
   is_alone = option.limit - option.first == 1
@@ -298,53 +401,101 @@ fn Worker.enter(edit self, index: Int, limits: Costs, is_followed: Bool, lore: L
 // Adds an option for each move in a node's land or heap, but stops at one that's sure to be lost.
 fn add_options(edit options: Options, edit splicer: Splicer, land: [Cell], node: Node, lore: Lore) {
   proved require node.mark == options.mark() and node.part.string_size > 0
-  proved require options.parts.has(node.part)
-  claim options.keeps_below(old options, node.mark.options)
+  proved require options.parts.has(node.part) and land == node.part.cells
+  claim options.extends(old options, lore)
+
+  // The node is won just if one of these options is lost.
+  claim every values: Values {
+    if succeeds
+        and options.accepts(values)
+        and (old options).is_right(values)
+        and lore.facts.agrees_with(values) {
+      (node.part.value(values) != node.heap)
+        == has_lost(options.sums, node.mark.options, options.sums.size, values)
+    }
+  }
 
   spec before = options
+  var outcomes: ProofOnly<List<Outcome>> = proof_only([])
   splicer.each_outcome(land, outcome => {
-    invariant options.keeps_below(before, node.mark.options)
-      and options.list.size >= node.mark.options
+    invariant options.extends(before, lore)
+      and options.list.size == node.mark.options + outcomes.size
+    invariant are_moves(options, node, outcomes, 0)
 
-    add_move(edit options, outcome, node.heap, lore)
+    add_move(edit options, edit outcomes, node, outcome, lore)
     if options.list[options.list.size - 1].costs.loss == 0 { fail FoundWin {} }
   }) catch FoundWin(_) {
+    proof lost_move_decides(options, node, outcomes)
     return
   }
 
+  options.suppose(proof_only(:moves_only_to(land, outcomes)))
+  spec moved = options
   for smaller in 0..node.heap {
-    invariant options.keeps_below(before, node.mark.options)
-      and options.list.size >= node.mark.options
+    invariant options.extends(before, lore) and options.extends(moved, lore)
+    invariant are_moves(options, node, outcomes, smaller)
 
-    options.begin(smaller)
     prove options.is_same_below(before, node.mark)
-    options.add_part(node.part)
-    options.look_up(options.list.size - 1, lore)
+    add_heap_move(edit options, node.part, smaller, lore)
   }
 
+  proof moves_decide(options, node, outcomes)
+  spec listed = options
   options.find_twins(node.mark.options)
   for at in node.mark.options..options.list.size {
-    invariant options.keeps_below(before, node.mark.options)
+    invariant options.extends(before, lore)
+      and options.sums == listed.sums
+      and options.follows(listed)
 
     options.judge(at, lore)
   }
 }
 
 // An option that looks lost is made sure at once, since it would spare the rest of the moves.
-simd fn add_move(edit options: Options, outcome: Outcome, heap: Size, lore: Lore) {
-  claim options.list.size == old options.list.size + 1
-  claim options.keeps_below(old options, old options.list.size)
+simd fn add_move(
+  edit options: Options,
+  edit outcomes: ProofOnly<List<Outcome>>,
+  node: Node,
+  outcome: Outcome,
+  lore: Lore,
+) {
+  proved require are_moves(options, node, outcomes, 0)
+  claim options.extends(old options, lore) and options.list.size == old options.list.size + 1
+  claim outcomes == old outcomes + [outcome] and are_moves(options, node, outcomes, 0)
+  claim options.list.last() is some(option) and (option.is_sure or option.costs != lost)
 
+  outcomes = proof_only(outcomes + [outcome])
   last = options.list.size
-  options.begin(heap)
+  options.suppose(proof_only(:moves_to(node.part.cells, outcome)))
+  options.begin(node.heap)
   options.add_outcome(outcome)
   options.look_up(last, lore)
   if options.list[last].costs.loss == 0 { options.make_sure(last, lore) }
 }
 
+fn add_heap_move(edit options: Options, part: Part, heap: Size, lore: Lore) {
+  spec index = old options.list.size
+  proved require options.parts.has(part) and part.string_size > 0
+  claim options.extends(old options, lore) and options.list.size == index + 1
+  claim every values: Values {
+    options.sums[index].value(values) == u64(heap) ^ part.value(values)
+  }
+
+  options.begin(heap)
+  options.add_part(part)
+  options.look_up(options.list.size - 1, lore)
+}
+
 fn Worker.leave(edit self, costs: Costs, lore: Lore) {
   proved require @path.size > 1 and @has_shown(costs)
-  claim not @path.is_empty()
+  claim not @path.is_empty() and @follows(old self, lore)
+
+  spec last = @path[@path.size - 1]
+  prove every values: Values {
+    if @is_right(values) { is_borne_out(costs, last.part.value(values) == last.heap) }
+  } by {
+    shown_is_true(self, costs, values)
+  }
 
   node = @path.pop() else panic("only the first node is never left")
   if costs == won or costs == lost {
@@ -364,10 +515,11 @@ fn Worker.leave(edit self, costs: Costs, lore: Lore) {
 
 fn Worker.consult(edit self, first: Size, lore: Lore) {
   proved require @is_at(first)
-  claim @has_same_nodes(old self)
+  claim @has_same_nodes(old self) and @options.follows_with(old @options, lore)
 
   for index in first..@options.list.size {
     invariant @has_same_nodes(old self) and is_line_of_play(@path, @options)
+    invariant @options.follows_with(old @options, lore)
 
     if @options.list[index].costs.win == 0 { continue }
     @options.look_up(index, lore)

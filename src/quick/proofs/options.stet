@@ -68,7 +68,9 @@ pub spec fn Options.keeps_below(self, before: Options, index: Int) -> Bool {
 // Whether every option but this one is as it was.
 pub spec fn Options.changes_only(self, before: Options, index: Int) -> Bool {
   @list.size == before.list.size
-    and (every i, option in @list { i == index or option == before.list[i] })
+    and (every i, option in @list {
+      i == index or (option == before.list[i] and @sums[i] == before.sums[i])
+    })
     and @keeps_below(before, index)
 }
 
@@ -102,12 +104,11 @@ spec fn Option.value(self, parts: [Part], values: Values) -> u64 {
   u64(@heap) ^ value_of_parts(parts, @first, @limit, values)
 }
 
-// Whether the last option's sum has gained this value, and the others are as they were.
+// Whether the last option's sum has gained this value.
 pub spec fn Options.has_added(self, before: Options, value: u64, values: Values) -> Bool {
   last = @sums.size - 1
   @sums.size == before.sums.size
     and last >= 0
-    and (every i in 0..last { @sums[i] == before.sums[i] })
     and @sums[last].value(values) == before.sums[last].value(values) ^ value
 }
 
