@@ -13,6 +13,7 @@ import ./table { Limit }
 type Engine = quick(Team) | plain(Box<search.Solver>)
 
 pub type Solver { new_dot: Capacity, table_limit: Limit, engine: Engine, collector: Collector }
+  claim if @engine is :quick(team) { team.is_sound() }
 
 pub data Stats { visits: Size, records: Size, bytes: Size }
 

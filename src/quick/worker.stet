@@ -8,7 +8,7 @@ part proofs/worker
 import /src/rules { Capacity }
 import /src/table { Costs, Limit }
 import /src/values { Values, xor_in_any_order }
-import ./cells { Cell }
+import ./cells { Cell, TooLarge }
 import ./draft { Outcome }
 import ./facts
 import ./guesses { Guesser, Guide }
@@ -59,6 +59,7 @@ pub spec fn is_answer(lost_start: Size?, starts: [Start], values: Values) -> Boo
 pub type Worker {
   pub readonly visits: Size = 0,
   pub readonly answer: Answer? = none,
+  pub readonly has_given_up: Bool = false,
   number: Number,
   guide: Guide,
   options: Options,
@@ -119,7 +120,20 @@ pub fn Worker.new(
   Worker { number, guide, options, splicer: Splicer.new(new_dot) }
 }
 
-pub fn Worker.begin(edit self, starts: [Start], lore: Lore) {
+// It gives up at a land that's too large. A proof can't follow a parallel loop that fails.
+pub fn Worker.take_turn(edit self, starts: [Start], has_begun: Bool, lore: Lore, effort: Size) {
+  claim @has_given_up or @follows(old self, lore)
+  claim @has_given_up or @starts == if has_begun { old @starts } else { starts }
+
+  {
+    if not has_begun { @begin(starts, lore) }
+    @work(lore, effort)
+  } catch TooLarge(_) {
+    @has_given_up = true
+  }
+}
+
+fn Worker.begin(edit self, starts: [Start], lore: Lore) {
   claim if succeeds {
     not @path.is_empty() and @starts == starts and @follows(old self, lore)
   }
@@ -179,7 +193,7 @@ fn add_start(edit options: Options, edit splicer: Splicer, start: Start) {
 }
 
 // Searches for one round, until it has made this much effort.
-pub fn Worker.work(edit self, lore: Lore, effort: Size) {
+fn Worker.work(edit self, lore: Lore, effort: Size) {
   require not @path.is_empty()
   claim if succeeds { @starts == old @starts and @follows(old self, lore) }
 
