@@ -1,3 +1,4 @@
+import random
 import ./model { Game }
 import ./rules { Group }
 
@@ -75,5 +76,46 @@ test "a board allows the model's moves and no others" (dots: FewDots, spent: Boo
     pieces = boundaries - board.region_count + 1
     lines = board.dots.sum(dot => dot.ends) / 2
     expect board.dots.size - lines + board.region_count == 1 + pieces
+  }
+}
+
+// Tries a curve between two places of one region, with a random side for each other boundary.
+fn Board.try_any_move(edit self, edit rng: random.Rng) -> Move? {
+  from = rng.below(@places.size)
+  boundaries = @boundaries(@places[from].region)
+  var move = Move { from, to: try rng.choice(boundaries.flatten()) }
+  for boundary in boundaries {
+    if @boundary(from).has(move.to) and not boundary.has(from) and rng.chance(0.5) {
+      move.left.push(@places[try rng.choice(boundary)].dot)
+    }
+  }
+
+  @play(move) catch :over_capacity { return none }
+  move
+}
+
+test "a long game stays a drawing in which no curves cross" (seed: u64) {
+  var rng = random.new(seed)
+  var board = board_of(List.filled_by(rng.between(1, 12), _ => rng.below(7)))
+
+  // Dots have the same label if curves connect them. This comes from the moves, and not the board.
+  var labels = List.filled_by(board.dots.size, dot => dot), curves = 0
+  for _ in 0..100 {
+    move = board.try_any_move(edit rng) else continue
+    (kept, lost) = (labels[board.places[move.from].dot], labels[board.places[move.to].dot])
+    labels = labels.map(label => if label == lost { kept } else { label })
+    labels.push(kept)
+    curves += 1
+    expect board.dots.size - 2 * curves + board.region_count == 1 + Set.of(labels).size
+
+    // A connected piece is one boundary of each region that it touches.
+    for region in board.regions() {
+      pieces = region.map(dots => Set.of(dots.map(dot => labels[dot])).keys())
+      expect pieces.all(piece => piece.size == 1) and Set.of(pieces).size == region.size
+    }
+
+    for index, dot in board.dots {
+      expect board.places.count(place => place.dot == index) == max(dot.ends, 1)
+    }
   }
 }
