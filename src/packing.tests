@@ -34,6 +34,6 @@ test "a dot can have many places, and the largest capacity" {
 test "unpacking undoes packing" (seed: u64, max_free: u8) {
   game = samples.random_game(seed, max_free: Int(max_free) % 24)
   for land in samples.lands(samples.of_game(game)) {
-    expect unpack(packed(land)) == renumbered(land)
+    expect land.is_tidy() and unpack(packed(land)) == renumbered(land)
   }
 }

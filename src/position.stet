@@ -14,6 +14,22 @@ pub data Position {
   region_starts: List<Size> = [0],
 }
 
+// Whether there's a region, and every place is on a boundary and every boundary in a region, with
+// none of those empty and no dot dead. A simplified land is like that.
+pub fn Position.is_tidy(self) -> Bool {
+  divides(@region_starts, @boundary_starts.size - 1)
+    and divides(@boundary_starts, @places.size)
+    and @places.all(dot => dot < @free.size and @free[dot] > 0)
+}
+
+fn divides(starts: [Size], total: Int) -> Bool {
+  starts.size > 1
+    and starts[0] == 0
+    and starts[starts.size - 1] == total
+    and starts.all(start => start <= total)
+    and every i in 1..starts.size { starts[i - 1] < starts[i] }
+}
+
 pub fn Position.of_board(board: Board) -> Position {
   var position = Position { free: board.dots.map(dot => Size(dot.free())) }
   for region in 0..board.region_count {

@@ -13,3 +13,8 @@ test "the last regions can be taken off" {
   position.keep_regions(1)
   expect position == samples.parse("ad.b", "2441")
 }
+
+test "a position is tidy if it has no empty part and no dead dot" {
+  expect samples.parse("ab.c|a", "123").is_tidy()
+  expect not each(Position {}, samples.parse("ab..c", "123"), samples.parse("ab", "10")).is_tidy()
+}
