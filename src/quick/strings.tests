@@ -8,8 +8,7 @@ fn packed(land: [Cell]) -> List<u8> {
   output
 }
 
-// The search never needs this. That it can be done shows that different lands never share a string.
-// The last bit that's set ends the last region.
+// The search never needs this. The last bit that's set ends the last region.
 fn unpack(string: [u8]) -> List<Cell> {
   var reader = Reader.new(string), land = List<Cell>(), kinds = List<Int>(), open = List<Int>()
   var bits_left = 8 * (string.size - 1) + u64(string[string.size - 1]).bit_width()
@@ -57,6 +56,12 @@ test "a dot can have many places, and the most free connections" {
 test "a string unpacks to its land" (seed: u64, max_free: u8) {
   for land in examples.random_lands(seed, max_free: Int(max_free) % 24).0 {
     ordered = examples.in_order(land)
+    expect is_packable(ordered)
     expect unpack(packed(ordered)) == ordered.map(cell => cell & ~cells.shared)
   }
+}
+
+test "a land isn't packable until its dots are numbered as they come" {
+  land = examples.cells_of(samples.parse("ab.c", "123"))
+  expect is_packable(land) and not is_packable(land[1..]) and not is_packable(land[..2])
 }
