@@ -61,3 +61,72 @@ test "the plain search takes over in the middle of a search" {
   var solver = Solver.new(3, roomy)
   expect not solver.is_lost(position) and solver.engine is :plain(_)
 }
+
+// Dots with one free connection each, in a row, with a region between each and the next. A move
+// takes two neighbors. If each dot also has a dead end, a move can take just one.
+fn row_of(count: Int, dead_end_free: Int) -> Position {
+  var position = Position { free: List.filled(count, 1) }
+  for dot in 0..count {
+    if dot > 0 {
+      position.add_boundary([dot - 1, dot])
+      position.end_region()
+    }
+
+    if dead_end_free > 0 {
+      position.add_boundary([dot, position.free.size])
+      position.end_region()
+      position.free.push(dead_end_free)
+    }
+  }
+
+  position
+}
+
+// The values of Dawson's Kayles and of Kayles, from Guy and Smith, "The G-values of various games"
+// (1956).
+const dawsons_kayles = "0011203110332240522330113021104527401120311033224455233011302110453748"
+const kayles = "0123143214264127143214674128547218"
+
+// These rows reach the quick search's limits on dots and regions, and then pass them.
+test "a row of dots has the published value of Dawson's Kayles" {
+  var solver = Solver.new(each(2, 3), roomy)
+  for count, digit in dawsons_kayles.bytes {
+    expect solver.value(row_of(count, 0)) == Int(digit - '0')
+    expect (solver.engine is :plain(_)) == (count > 63)
+  }
+}
+
+test "a row of dots with dead ends has the published value of Kayles" {
+  var solver = Solver.new(3, roomy)
+  for count, digit in kayles.bytes {
+    expect solver.value(row_of(count, 1)) == Int(digit - '0')
+    expect (solver.engine is :plain(_)) == (count > 31)
+  }
+
+  // A dead end with a connection to spare has one more move, whichever way its dot is used.
+  solver = Solver.new(3, roomy)
+  for count, digit in kayles.bytes[..9] {
+    expect solver.value(row_of(count, 2)) == Int(digit - '0') ^ (count % 2)
+  }
+}
+
+// Every dot here is folded into a pendant. A move takes one, or joins two and splits the ring.
+test "a ring of dots with dead ends has the value that its moves give it" {
+  var solver = Solver.new(2, roomy), values: List<Int> = [0]
+  for count in 1..=31 {
+    splits = List.filled_by(count - 1, left => values[left] ^ values[count - 2 - left])
+    values.push(model.least_missing(splits + values.last_items(1).list()))
+
+    var ring = Position { free: List.filled(2 * count, 1) }
+    ring.add_boundary(List.filled_by(count, dot => Size(dot)))
+    ring.end_region()
+    for dot in 0..count {
+      ring.add_boundary([dot, count + dot])
+      ring.end_region()
+    }
+
+    expect solver.value(ring) == values[count]
+  }
+
+  expect solver.engine is :quick(_)
+}
