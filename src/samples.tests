@@ -35,11 +35,13 @@ pub fn regions(position: Position) -> List<model.Region> {
 }
 
 pub fn of_game(game: Game) -> Position {
-  var position = Position {
-    free: List.filled_by(game.ends.size, dot => Size(game.capacities[dot] - game.ends[dot])),
-  }
+  free = List.filled_by(game.ends.size, dot => Size(game.capacities[dot] - game.ends[dot]))
+  of_regions(game.regions, free)
+}
 
-  for region in game.regions {
+pub fn of_regions(all_regions: [model.Region], free: [Size]) -> Position {
+  var position = Position { free: free.list() }
+  for region in all_regions {
     for boundary in region { position.add_boundary(boundary.map(dot => Size(dot))) }
     position.end_region()
   }

@@ -1,6 +1,11 @@
+import /src/moves { Mover }
+import /src/position { Position }
+import /src/rules { Group }
 import /src/samples
 import /src/search { Solver }
 import ./examples
+import ./large_lands { Folded }
+import ./strings
 
 fn outcomes(land: [Cell], new_dot: Int = 3) -> List<Outcome> {
   var found = List<Outcome>(), splicer = Splicer.new(Capacity(new_dot))
@@ -49,4 +54,53 @@ test "a visit that fails leaves the splicer fit for another land" {
 
   splicer.each_outcome(land, outcome => found.push(examples.lands_in(outcome)))
   expect found == outcomes(land).map(examples.lands_in)
+}
+
+fn folded(outcome: Outcome, new_dot: Int) -> Folded {
+  var sum = Folded { lands: [], heap: outcome.heap }
+  for land in examples.lands_in(outcome) {
+    ordered = examples.in_order(land)
+    expect strings.is_packable(ordered)
+    part = large_lands.folded(examples.position_of(ordered), new_dot, sum.heap)
+    sum = Folded { lands: (sum.lands + part.lands).sorted(), heap: part.heap }
+  }
+
+  sum
+}
+
+// This needs no values, so the land can be of any size.
+fn expect_plain_moves(position: Position, new_dot: Int) {
+  start = examples.simplified(examples.cells_of(position), new_dot)
+  expect folded(start, new_dot) == large_lands.folded(position, new_dot)
+  for land in examples.lands_in(start).map(examples.in_order) {
+    var expected = Set<Folded>(), mover = Mover.new(Capacity(new_dot))
+    mover.each_successor(examples.position_of(land), next => {
+      expected.add(large_lands.folded(next, new_dot))
+    })
+
+    expect Set.of(outcomes(land, new_dot).map(outcome => folded(outcome, new_dot))) == expected
+  }
+}
+
+test "a land's moves lead to the same positions as the plain search's" (seed: u64, max_free: u8) {
+  game = samples.random_game(seed, max_free: Int(max_free) % 24)
+  for land in samples.lands(samples.of_game(game)) { expect_plain_moves(land, game.new_dot) }
+}
+
+test "so do the moves of a large land" {
+  (count, capacity, new_dot) = each((63, 12, 2), (30, 4, 3), (40, 3, 3), (20, 8, 3))
+  dots = Group { count: u32(count), capacity: u32(capacity) }
+  land = large_lands.grown(each(1, 2, 3), dots, Capacity(new_dot))
+  expect land.places.size >= 70
+  expect_plain_moves(land, new_dot)
+}
+
+// A cut here makes the 64th dot, the 64th region and the 254th place.
+test "so do the moves of a land at all three limits" {
+  set_time_limit(120s)
+  land = large_lands.at_the_limits()
+  expect land.free.size == cells.max_dots
+    and land.region_count() == cells.max_regions
+    and land.places.size == cells.max_places
+  expect_plain_moves(land, 3)
 }
