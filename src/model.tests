@@ -106,3 +106,38 @@ pub fn least_missing(values: [Int]) -> Int {
   while values.has(value) { value += 1 }
   value
 }
+
+// Returns the value of every position that can come of this game. To get further than `value` can,
+// it leaves out dead dots and regions with no move, but it simplifies in no other way.
+pub fn Game.all_values(self) -> Map<Game, Int> {
+  var known = Map<Game, Int>()
+  _ = @without_dead().live_value(edit known)
+  known
+}
+
+fn Game.live_value(self, edit known: Map<Game, Int>) -> Int {
+  if known.get(self) is some(value) { return value }
+  value = least_missing(@successors().map(next => next.without_dead().live_value(edit known)))
+  known[self] = value
+  value
+}
+
+// The dots are numbered again, and each is given one curve end that's already paid for.
+fn Game.without_dead(self) -> Game {
+  free = List.filled_by(@ends.size, dot => @capacities[dot] - @ends[dot])
+  regions = @regions
+    .filter(region => Set.of(region.flatten()).keys().sum(dot => free[dot]) >= 2)
+    .map(region => {
+      region.map(dots => dots.filter(dot => free[dot] > 0)).filter(dots => not dots.is_empty())
+    })
+
+  dots = Set.of(regions.flatten().flatten()).keys()
+  Game {
+    capacities: dots.map(dot => free[dot] + 1),
+    ends: List.filled(dots.size, 1),
+    regions: regions.map(
+      region => region.map(old_dots => old_dots.map(dot => dots.find(dot) else -1))
+    ),
+    new_dot: @new_dot,
+  }.in_order()
+}

@@ -130,3 +130,25 @@ test "a ring of dots with dead ends has the value that its moves give it" {
 
   expect solver.engine is :quick(_)
 }
+
+// Each digit is a starting dot. There are about 70,000 positions in all, with up to 12 free
+// connections.
+test "every position of these games has the model's value, in both searches" {
+  set_time_limit(120s)
+  (dots, new_dot) = each(
+    ("1333", 3),
+    ("55", 3),
+    ("22222", 3),
+    ("111223", 3),
+    ("9", 3),
+    ("333", 3),
+    ("2334", 2),
+    ("3333", 2),
+  )
+  var solver = Solver.new(Capacity(new_dot), roomy)
+  var plain = search.Solver.new(Capacity(new_dot), roomy)
+  for game, value in model.start(dots.bytes.map(digit => Int(digit - '0')), new_dot).all_values() {
+    position = samples.of_game(game)
+    expect solver.value(position) == value and plain.value(position) == value
+  }
+}
