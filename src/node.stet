@@ -3,13 +3,9 @@
 // An option is the sum that a move in the land or the heap leads to. The node is won if one option
 // is lost, and lost if they're all won. An option with several lands is first cut down to its
 // broadest, by finding the others' values and XORing them into its heap.
+import ./costs { Costs, infinite, lost, no_limits, won }
 import ./sums { Sums }
-import ./table { Costs, Table }
-
-const infinite = 1 << 56
-const won = Costs { win: 0, loss: infinite }
-const lost = Costs { win: infinite, loss: 0 }
-const no_limits = Costs { win: infinite, loss: infinite }
+import ./table { Table }
 
 // What's known of an option. While it has several lands, the first one's value is at least `trial`.
 data Progress { costs: Costs, is_guess: Bool = true, trial: Size = 0 }

@@ -13,12 +13,9 @@
 // Whole strings are compared, so a hash collision can't give a wrong answer. When the list is full,
 // the half that's worth least is forgotten.
 import leb128
+import ./costs { Costs }
 import ./hashing { hash_bytes }
 import ./position { refill }
-
-// Estimates of the work to prove that the player to move wins, or loses. A 0 means that it's
-// proved.
-pub data Costs { win: Size, loss: Size }
 
 pub type Knowledge = value(Size) | costs(Costs) | nothing
 

@@ -1,15 +1,15 @@
 // The costs that an option starts with, before any of it has been searched. They only steer the
 // search, so they can be capped.
+import /src/costs { Costs, is_estimate }
 import /src/rules { Capacity }
-import /src/table { Costs }
 import ./cells { Cell, dot_of, only }
 import ./opinions { Judge }
-import ./options { Option, Part, infinite }
+import ./options { Option, Part }
 
 // Made by tools/train.
 const weights = embed "weights.bin"
 
-const dearest = 1 << 48
+const dearest_guess = 1 << 48
 
 // What a search is steered by.
 pub type Guide = network | size
@@ -31,7 +31,7 @@ pub inline fn Guesser.network_runs(self) -> Size { @judge?.runs else 0 }
 // `parts` has the option's own, and `all_cells` has the whole stack's.
 pub inline fn Guesser.guess(edit self, option: Option, parts: [Part], all_cells: [Cell]) -> Costs {
   // Whatever the network says, a guess never looks like a proof.
-  claim 0 < result.win < infinite and 0 < result.loss < infinite
+  claim is_estimate(result)
 
   edit judge = @judge else return guess_by_size(option, parts, all_cells)
   var sum = opinions.of_nothing
@@ -45,8 +45,8 @@ pub inline fn Guesser.guess(edit self, option: Option, parts: [Part], all_cells:
   // A proof costs more the less likely it is to exist. These costs count sixteenths of a visit.
   chance = sum.chance_of(option.open_heap).clamp(0.005, 0.98)
   Costs {
-    win: (16.0 * sum.win_cost(option.open_heap) / (1.0 - chance)).to_int_clamped(1, dearest),
-    loss: (16.0 * sum.loss_cost / (chance * chance.sqrt()).sqrt()).to_int_clamped(1, dearest),
+    win: (16.0 * sum.win_cost(option.open_heap) / (1.0 - chance)).to_int_clamped(1, dearest_guess),
+    loss: (16.0 * sum.loss_cost / (chance * chance.sqrt()).sqrt()).to_int_clamped(1, dearest_guess),
   }
 }
 
@@ -71,5 +71,5 @@ fn guess_by_size(option: Option, parts: [Part], all_cells: [Cell]) -> Costs {
   }
 
   length = min(free * (4 + Int(option.open_heap)) / 2, 1 << 16)
-  Costs { win: breadth.clamp(1, dearest), loss: (breadth * length).clamp(1, dearest) }
+  Costs { win: breadth.clamp(1, dearest_guess), loss: (breadth * length).clamp(1, dearest_guess) }
 }

@@ -1,7 +1,8 @@
 // What the workers know. They work in rounds, during which each reads the common lore and writes
 // only its own notes. The notes are merged between rounds, so nothing needs a lock, and the search
 // goes the same way on any number of cores.
-import /src/table { Costs, Limit }
+import /src/costs { Costs }
+import /src/table { Limit }
 import /src/values { Values }
 import ./facts { Fact, Facts }
 import ./hunches { Hunches }

@@ -5,9 +5,9 @@
 // option *sure* before it relies on it, by giving each land its string.
 part proofs/options
 
+import /src/costs { Costs, is_borne_out, is_plain, lost, won }
 import /src/hashing { mix }
-import /src/table { Costs }
-import /src/values { Values, xor_in_any_order }
+import /src/values { Values, xor_in_any_order, xor_into_heap, xor_of, xor_without }
 import ./cells { Cell }
 import ./coloring { Coloring }
 import ./draft { Outcome }
@@ -18,10 +18,6 @@ import ./lore { Lore, Notes }
 import ./ordering { Orderer }
 import ./premises { Premise, Sum }
 import ./strings
-
-pub const infinite = 1 << 56
-pub const won = Costs { win: 0, loss: infinite }
-pub const lost = Costs { win: infinite, loss: 0 }
 
 // A land, whose cells and string are ranges of the stack's. It's open if its value isn't known.
 pub data Part {
@@ -111,10 +107,6 @@ pub spec fn Options.is_right(self, values: Values) -> Bool {
     }
 }
 
-pub spec fn is_borne_out(costs: Costs, is_lost: Bool) -> Bool {
-  if is_lost { costs != won } else { costs != lost }
-}
-
 // Whether a step has kept all that was right, for any values that meet the premises.
 pub spec fn Options.follows(self, before: Options) -> Bool {
   every values: Values {
@@ -139,11 +131,6 @@ pub spec fn Options.extends(self, before: Options, lore: Lore) -> Bool {
   before.sums.is_prefix_of(@sums)
     and @keeps_below(before, before.list.size)
     and @follows_with(before, lore)
-}
-
-// Costs that look like a proof are exactly `won` or `lost`.
-pub spec fn is_plain(costs: Costs) -> Bool {
-  0 < costs.loss < infinite or costs == won or costs == lost
 }
 
 pub fn Options.new(take guesser: Guesser, take notes: Notes, hash_mask: u32) -> Options {
@@ -226,7 +213,7 @@ pub inline fn Options.add_outcome(edit self, outcome: Outcome) {
     xor_in_any_order(
       (old @list)[last].heap,
       u64(outcome.heap),
-      value_of_parts(@parts, @list[last].first, @parts.size, values),
+      xor_of(values_of(@parts, values), @list[last].first, @parts.size),
     )
   }
 
@@ -305,13 +292,27 @@ pub inline fn Options.add_part(edit self, part: Part) {
         == (old @list)[last].value(old @parts, values) ^ part.value(values)
     }
   } by {
-    had = value_of_parts(old @parts, first, old @parts.size, values)
+    had = xor_of(values_of(old @parts, values), first, old @parts.size)
     if @parts.size > old @parts.size {
-      without_part(@parts, first, @parts.size, at, old @parts, first, values)
+      xor_without(
+        values_of(@parts, values),
+        first,
+        @parts.size,
+        at,
+        values_of(old @parts, values),
+        first,
+      )
     } else {
       prove (old @parts)[at - 1].value(values) == part.value(values)
-      without_part(old @parts, first, old @parts.size, at - 1, @parts, first, values)
-      xor_in_any_order(value_of_parts(@parts, first, @parts.size, values), part.value(values), 0)
+      xor_without(
+        values_of(old @parts, values),
+        first,
+        old @parts.size,
+        at - 1,
+        values_of(@parts, values),
+        first,
+      )
+      xor_in_any_order(xor_of(values_of(@parts, values), first, @parts.size), part.value(values), 0)
     }
 
     xor_in_any_order(@list[last].heap, had, part.value(values))
@@ -452,7 +453,14 @@ inline fn settle(edit option: Option, edit parts: [Part], at: Int, value: Size) 
       option.value(parts, values) == (old option).value(old parts, values)
     }
   } by {
-    without_part(old parts, old option.first, option.limit, at, parts, option.first, values)
+    xor_into_heap(
+      old option.heap,
+      values_of(old parts, values),
+      old option.first,
+      option.limit,
+      at,
+      values_of(parts, values),
+    )
   }
 
   if at == option.first { option.trial = 0 } else { parts[option.first..at + 1].rotate_right(1) }

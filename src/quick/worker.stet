@@ -5,8 +5,9 @@
 // it gets there however much the table forgets.
 part proofs/worker
 
+import /src/costs { Costs, dearest, infinite, is_borne_out, lost, no_limits, won }
 import /src/rules { Capacity }
-import /src/table { Costs, Limit }
+import /src/table { Limit }
 import /src/values { Values, xor_in_any_order }
 import ./cells { Cell, TooLarge }
 import ./draft { Outcome }
@@ -14,14 +15,9 @@ import ./facts
 import ./guesses { Guesser, Guide }
 import ./hunches { key_for }
 import ./lore { Lore, Notes }
-import ./options { Mark, Options, Part, infinite, is_borne_out, lost, won }
+import ./options { Mark, Options, Part }
 import ./premises { Premise, Sum, value_of_lands }
 import ./splicing { Splicer }
-
-const no_limits = Costs { win: infinite, loss: infinite }
-
-// A cost is only an estimate, so it can be capped to keep it from looking like a proof.
-const dearest = infinite / 4
 
 // A node on the path, which is searched until it's solved or one of its costs reaches its limit.
 // Its options are those above `mark`. The first node has only options, and no land. A node is
@@ -100,7 +96,7 @@ spec fn Worker.has_shown(self, costs: Costs) -> Bool {
   } else if costs == lost {
     every option in @options.list[node.mark.options..] { option.is_sure and option.costs == won }
   } else {
-    @path.size > 1 and costs.loss < infinite
+    @path.size > 1 and costs.win < infinite and costs.loss < infinite
   }
 }
 
@@ -450,7 +446,7 @@ fn add_options(edit options: Options, edit splicer: Splicer, land: [Cell], node:
     invariant are_moves(options, node, outcomes, smaller)
 
     prove options.is_same_below(before, node.mark)
-    add_heap_move(edit options, node.part, smaller, lore)
+    add_heap_move(edit options, outcomes, node, smaller, lore)
   }
 
   proof moves_decide(options, node, outcomes)
@@ -487,16 +483,19 @@ simd fn add_move(
   if options.list[last].costs.loss == 0 { options.make_sure(last, lore) }
 }
 
-fn add_heap_move(edit options: Options, part: Part, heap: Size, lore: Lore) {
-  spec index = old options.list.size
-  proved require options.parts.has(part) and part.string_size > 0
-  claim options.extends(old options, lore) and options.list.size == index + 1
-  claim every values: Values {
-    options.sums[index].value(values) == u64(heap) ^ part.value(values)
-  }
+fn add_heap_move(
+  edit options: Options,
+  outcomes: ProofOnly<List<Outcome>>,
+  node: Node,
+  heap: Size,
+  lore: Lore,
+) {
+  proved require options.parts.has(node.part) and node.part.string_size > 0
+  proved require are_moves(options, node, outcomes, heap)
+  claim options.extends(old options, lore) and are_moves(options, node, outcomes, heap + 1)
 
   options.begin(heap)
-  options.add_part(part)
+  options.add_part(node.part)
   options.look_up(options.list.size - 1, lore)
 }
 

@@ -91,17 +91,12 @@ pub spec fn Part.is_well_named(self, values: Values) -> Bool {
   @string_size == 0 or values.of(@string) == @value(values)
 }
 
-spec fn value_of_parts(parts: [Part], first: Int, limit: Int, values: Values) -> u64 {
-  opaque
-
-  decreases limit
-
-  if not (0 <= first < limit <= parts.size) { return 0 }
-  value_of_parts(parts, first, limit - 1, values) ^ parts[limit - 1].value(values)
+spec fn values_of(parts: [Part], values: Values) -> List<u64> {
+  parts.map(part => part.value(values))
 }
 
 spec fn Option.value(self, parts: [Part], values: Values) -> u64 {
-  u64(@heap) ^ value_of_parts(parts, @first, @limit, values)
+  u64(@heap) ^ xor_of(values_of(parts, values), @first, @limit)
 }
 
 // Whether the last option's sum has gained this value.
@@ -115,76 +110,5 @@ pub spec fn Options.has_added(self, before: Options, value: u64, values: Values)
 proof fn one_more_premise(premises: [Premise], premise: Premise) {
   claim every values: Values {
     all_hold(premises + [premise], values) == (all_hold(premises, values) and premise.holds(values))
-  }
-}
-
-proof fn few_parts(parts: [Part], first: Int, limit: Int, values: Values) {
-  about value_of_parts(parts, first, limit, values)
-  claim if first == limit { value_of_parts(parts, first, limit, values) == 0 }
-  claim if 0 <= first < parts.size and limit == first + 1 {
-    value_of_parts(parts, first, limit, values) == parts[first].value(values)
-  }
-
-  unfold value_of_parts(parts, first, limit, values) 2
-}
-
-proof fn same_parts(a: [Part], b: [Part], first: Int, limit: Int, values: Values) {
-  about value_of_parts(a, first, limit, values), value_of_parts(b, first, limit, values)
-  claim if 0 <= first
-      and limit <= a.size
-      and limit <= b.size
-      and (every at in first..limit { a[at].value(values) == b[at].value(values) }) {
-    value_of_parts(a, first, limit, values) == value_of_parts(b, first, limit, values)
-  }
-
-  decreases limit
-
-  unfold value_of_parts(a, first, limit, values)
-  unfold value_of_parts(b, first, limit, values)
-  if 0 <= first < limit { same_parts(a, b, first, limit - 1, values) }
-}
-
-// The parts of `fewer` from `start` on are those from `first` to `limit`, but for the one at `gap`.
-proof fn without_part(
-  parts: [Part],
-  first: Int,
-  limit: Int,
-  gap: Int,
-  fewer: [Part],
-  start: Int,
-  values: Values,
-) {
-  spec end = start + limit - first - 1
-
-  require 0 <= first <= gap,
-    first < limit <= parts.size,
-    0 <= start,
-    start + min(gap, limit) - first <= fewer.size,
-    end <= fewer.size
-  require every at in first..limit {
-    at == gap or fewer[start + at - first - Int(at > gap)].value(values) == parts[at].value(values)
-  }
-
-  claim value_of_parts(parts, first, limit, values)
-    == if gap < limit {
-      value_of_parts(fewer, start, end, values) ^ parts[gap].value(values)
-    } else {
-      value_of_parts(fewer, start, end + 1, values)
-    }
-
-  decreases limit
-
-  unfold value_of_parts(parts, first, limit, values)
-  unfold value_of_parts(fewer, start, end, values)
-  unfold value_of_parts(fewer, start, end + 1, values)
-  if limit - 1 > first {
-    without_part(parts, first, limit - 1, gap, fewer, start, values)
-    if gap < limit {
-      xor_in_any_order(
-        value_of_parts(fewer, start, end - 1, values),
-        parts[gap].value(values),
-        parts[limit - 1].value(values),
-      )
-    }
   }
 }
