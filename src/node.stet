@@ -3,9 +3,10 @@
 // An option is the sum that a move in the land or the heap leads to. The node is won if one option
 // is lost, and lost if they're all won. An option with several lands is first cut down to its
 // broadest, by finding the others' values and XORing them into its heap.
-import ./costs { Costs, infinite, lost, no_limits, won }
+import ./costs { Costs, dearest, infinite, is_borne_out, is_plain, lost, no_limits, won }
 import ./sums { Sums }
 import ./table { Table }
+import ./values { Values }
 
 // What's known of an option. While it has several lands, the first one's value is at least `trial`.
 data Progress { costs: Costs, is_guess: Bool = true, trial: Size = 0 }
@@ -16,26 +17,80 @@ pub type Node {
   pub readonly land: List<u8> = [],
   pub readonly heap: Size = 0,
   pub options: Sums = Sums {},
-  limits: Costs = no_limits,
+  pub readonly limits: Costs = no_limits,
   progress: List<Progress> = [],
   chosen: Size = 0,
+}
+
+// Whether each option is won or lost only if its value says so.
+pub spec fn Node.is_right(self, values: Values) -> Bool {
+  @options.is_in_order() and @progress.size == @options.list.size and every i, option in @progress {
+    is_plain(option.costs) and is_borne_out(option.costs, @options.value(i, values) == 0)
+  }
+}
+
+// Whether a step has kept each option's value, and all that was right.
+pub spec fn Node.follows(self, before: Node, values: Values) -> Bool {
+  @is_right(values)
+    and @options.list.size == before.options.list.size
+    and every i in 0..@options.list.size {
+      @options.value(i, values) == before.options.value(i, values)
+    }
+}
+
+// Whether `child` is at work on this node's chosen option.
+pub spec fn Node.has_chosen(self, child: Node) -> Bool {
+  @options.list.get(@chosen) is some(sum)
+    and @progress.get(@chosen) is some(option)
+    and sum.first < sum.limit
+    and child.land == @options.land(sum.first)
+    and child.heap == if sum.limit - sum.first > 1 { option.trial } else { sum.heap }
 }
 
 pub fn Node.new() -> Node { Node {} }
 
 // Call this once the options are filled in.
 pub fn Node.begin(edit self, table: Table) {
+  claim every values: Values {
+    if (old @options).is_in_order() and table.agrees_with(values) { @follows(old self, values) }
+  }
+
   @progress.clear()
-  for index in 0..@options.list.size { @progress.push(Progress { costs: guess(@options, index) }) }
+  for index in 0..@options.list.size {
+    invariant @progress.size == index
+      and every i, option in @progress { is_fair(option.costs, @options, i) }
+
+    @progress.push(Progress { costs: guess(@options, index) })
+  }
+
   @consult(table)
 }
 
 pub fn Node.costs(self) -> Costs {
+  claim every values: Values {
+    if @is_right(values) {
+      is_plain(result) and is_borne_out(result, not @options.has_lost(values))
+    }
+  }
+
+  claim (result == won) == @progress.any(option => option.costs == lost)
+    or not @progress.all(option => is_plain(option.costs))
+
   var win = infinite, loss = 0
-  for option in @progress {
+  for done, option in @progress {
+    invariant 0 <= loss <= dearest and 0 <= win <= infinite
+    invariant every each in @progress[..done] { each.costs != lost }
+    invariant if every each in @progress { is_plain(each.costs) } {
+      if every each in @progress[..done] { each.costs == won } {
+        win == infinite and loss == 0
+      } else {
+        0 < win < infinite and loss > 0
+      }
+    }
+
     if option.costs == lost { return won }
     win = min(win, option.costs.loss)
-    loss += option.costs.win
+    loss = min(loss + option.costs.win, dearest)
   }
 
   Costs { win, loss }
@@ -47,10 +102,27 @@ pub fn Node.should_go_on(self) -> Bool {
   costs.win < @limits.win and costs.loss < @limits.loss
 }
 
-pub fn Node.lost_option(self) -> Size? { @progress.find_where(option => option.costs == lost) }
+pub fn Node.lost_option(self) -> Size? {
+  claim every values: Values {
+    if @is_right(values) and @limits == no_limits and not @should_go_on() {
+      is_answer(result, @options, values)
+    }
+  }
+
+  @progress.find_where(option => option.costs == lost)
+}
+
+pub spec fn is_answer(lost_sum: Size?, sums: Sums, values: Values) -> Bool {
+  match lost_sum {
+    some(index) => index < sums.list.size and sums.value(index, values) == 0
+    none => not sums.has_lost(values)
+  }
+}
 
 // Sets `child` to work on the option that looks cheapest to prove lost.
 pub fn Node.choose(edit self, edit child: Node) {
+  claim @has_chosen(child)
+
   var best = infinite, second = infinite
   for index, option in @progress {
     if option.costs.loss < best {
@@ -61,6 +133,7 @@ pub fn Node.choose(edit self, edit child: Node) {
   }
 
   sum = @options.list[@chosen]
+  if sum.land_count() < 1 { panic("a sum with no lands is solved") }
   child.land.clear()
   child.land.extend(@options.string(@options.parts[sum.first]))
   if sum.land_count() > 1 {
@@ -79,7 +152,17 @@ pub fn Node.choose(edit self, edit child: Node) {
 }
 
 // Takes in the costs that the child ended with.
-pub fn Node.learn(edit self, costs: Costs, table: Table) {
+pub fn Node.learn(edit self, child: ProofOnly<Node>, costs: Costs, table: Table) {
+  claim every values: Values {
+    if (old self).is_right(values)
+        and (old self).has_chosen(child)
+        and table.agrees_with(values)
+        and is_plain(costs)
+        and is_borne_out(costs, values.of(child.land) == child.heap) {
+      @follows(old self, values)
+    }
+  }
+
   sum = @options.list[@chosen]
   if sum.land_count() == 1 {
     @progress[@chosen] = Progress { costs, is_guess: false }
@@ -94,15 +177,32 @@ pub fn Node.learn(edit self, costs: Costs, table: Table) {
 }
 
 fn Node.consult(edit self, table: Table) {
+  claim every values: Values {
+    if (old self).is_right(values) and table.agrees_with(values) { @follows(old self, values) }
+  }
+
   for index in 0..@progress.size {
+    invariant every values: Values {
+      if (old self).is_right(values) and table.agrees_with(values) { @follows(old self, values) }
+    }
+
     if @progress[index].costs != won { @look_up(index, table) }
     if @progress[index].costs == lost { return }
   }
 }
 
 fn Node.look_up(edit self, index: Int, table: Table) {
+  claim every values: Values {
+    if (old self).is_right(values) and table.agrees_with(values) { @follows(old self, values) }
+  }
+
   var part = @options.list[index].first
   while part < @options.list[index].limit {
+    invariant @options.list.get(index) is some(now) and now.first <= part
+    invariant every values: Values {
+      if (old self).is_right(values) and table.agrees_with(values) { @follows(old self, values) }
+    }
+
     sum = @options.list[index]
     option = @progress[index]
     is_alone = sum.land_count() == 1
@@ -130,6 +230,15 @@ fn Node.look_up(edit self, index: Int, table: Table) {
 
 // Puts a land's value in its place.
 fn Node.settle(edit self, index: Int, part: Int, value: Size) {
+  claim every values: Values {
+    if (old self).is_right(values)
+        and (old @options).list.get(index) is some(sum)
+        and sum.first <= part < sum.limit
+        and values.of((old @options).land(part)) == value {
+      @follows(old self, values)
+    }
+  }
+
   trial = if part == @options.list[index].first { 0 } else { @progress[index].trial }
   @options.replace_with_value(index, part, value)
   @progress[index] = Progress { costs: guess(@options, index), trial }
@@ -139,13 +248,20 @@ fn Node.settle(edit self, index: Int, part: Int, value: Size) {
 // simplest formula that did well on a range of starting dots. It only steers the search, so its
 // factors can be capped.
 fn guess(sums: Sums, index: Int) -> Costs {
+  claim is_fair(result, sums, index)
+
   sum = sums.list[index]
   if sum.land_count() == 0 {
     return if sum.heap == 0 { lost } else { won }
   }
 
   parts = sums.parts[sum.first..sum.limit]
-  breadth = min(parts.sum(part => part.breadth), 1 << 16)
-  length = min(parts.sum(part => part.free) * (4 + sum.heap) / 2, 1 << 16)
+  breadth = parts.sum(part => part.breadth).clamp(1, 1 << 16)
+  length = (parts.sum(part => part.free) * (4 + sum.heap) / 2).clamp(1, 1 << 16)
   Costs { win: breadth, loss: breadth * length }
+}
+
+// Whether these costs claim no more than is true of a sum, whatever its lands' values are.
+spec fn is_fair(costs: Costs, sums: Sums, index: Int) -> Bool {
+  is_plain(costs) and every values: Values { is_borne_out(costs, sums.value(index, values) == 0) }
 }

@@ -3,6 +3,7 @@ import ./canonical { Canonizer }
 import ./hashing { hash_bytes }
 import ./position { Position, refill }
 import ./simplify { Simplifier }
+import ./values { Values, xor_into_heap, xor_of }
 
 // A land, whose string is a range of `strings`. `breadth` is roughly how many moves it has, and
 // `free` counts its free connections, which say how long it can last.
@@ -21,12 +22,73 @@ pub fn Sums.lands(self, index: Int) -> List<[u8]> {
   @parts[@list[index].first..@list[index].limit].map(part => @string(part))
 }
 
+// Each sum has its own range of the parts.
+pub spec fn Sums.is_in_order(self) -> Bool {
+  (every sum in @list { sum.first <= sum.limit <= @parts.size }) and every j in 0..@list.size {
+    every i in 0..j { @list[i].limit <= @list[j].first }
+  }
+}
+
+pub spec fn Sums.land(self, at: Int) -> [u8] {
+  if @parts.get(at) is some(part) and part.start <= part.end <= @strings.size {
+    @strings[part.start..part.end]
+  } else {
+    []
+  }
+}
+
+spec fn Sums.land_values(self, values: Values) -> List<u64> {
+  range_list(0, @parts.size).map(at => values.of(@land(at)))
+}
+
+// The player to move loses a sum if its value is 0.
+pub spec fn Sums.value(self, index: Int, values: Values) -> u64 {
+  sum = @list.get(index) else return 0
+  u64(sum.heap) ^ xor_of(@land_values(values), sum.first, sum.limit)
+}
+
+pub spec fn Sums.has_lost(self, values: Values) -> Bool {
+  any i in 0..@list.size { @value(i, values) == 0 }
+}
+
 // Takes a land out of a sum, and puts its Sprague-Grundy value in its place.
 pub fn Sums.replace_with_value(edit self, index: Int, part: Int, value: Size) {
+  claim @list.size == old @list.size and 0 <= index < @list.size
+  claim @list[index].limit == (old @list)[index].limit
+    and @list[index].first == (old @list)[index].first + 1
+  claim if (old self).is_in_order() and (old @list)[index].first <= part < @list[index].limit {
+    @is_in_order() and every values: Values {
+      if values.of((old self).land(part)) == value {
+        every i in 0..@list.size { @value(i, values) == (old self).value(i, values) }
+      }
+    }
+  }
+
   edit sum = @list[index]
   @parts[sum.first..part + 1].rotate_right(1)
   sum.first += 1
   sum.heap ^= value
+  spec was = (old @list)[index]
+  prove every at in 0..@parts.size {
+    @land(at) == (old self).land(
+      if at < was.first or at > part { at } else if at == was.first { part } else { at - 1 }
+    )
+  }
+
+  prove every values: Values {
+    if was.first <= part < was.limit <= @parts.size and values.of((old self).land(part)) == value {
+      @value(index, values) == (old self).value(index, values)
+    }
+  } by {
+    xor_into_heap(
+      u64(was.heap),
+      (old self).land_values(values),
+      was.first,
+      was.limit,
+      part,
+      @land_values(values),
+    )
+  }
 }
 
 // Fills one Sums at a time. `by_hash` finds the sum that a new position might repeat.
