@@ -1,6 +1,8 @@
 import random
 import ./model
 import ./packing
+import ./quick/large_lands
+import ./rules { Group }
 import ./samples
 
 fn string_of(land: Position) -> List<u8> {
@@ -71,6 +73,18 @@ test "a string unpacks to the land that it was made from" (seed: u64) {
   for land in samples.lands(samples.of_game(samples.random_game(seed, max_free: 9))) {
     expect are_alike(land, packing.unpack(string_of(land)))
   }
+}
+
+// An arrangement keeps the dots' numbers, so no renaming has to be searched for.
+test "a large land is only rearranged, and has one string" (seed: u64) {
+  var rng = random.new(seed), arranger = Arranger.new(), choices = Choices.new()
+  dots = Group { count: u32(rng.between(10, 63)), capacity: u32(rng.between(3, 8)) }
+  land = large_lands.grown(seed, dots, u32(rng.between(2, 3)))
+  arranger.prepare(land)
+  arranger.arrange(land, edit choices)
+  expect arranger.arranged.is_tidy() and arranger.arranged.free == land.free
+  expect sorted_regions(arranger.arranged, dot => dot) == sorted_regions(land, dot => dot)
+  expect string_of(redrawn(land, edit rng)) == string_of(land)
 }
 
 // Fingerprints can't tell these lands' places apart, so the ties have to be tried.

@@ -112,6 +112,9 @@ pub fn Collector.start(edit self, edit sums: Sums) {
 
 // Adds a position beside a heap, unless that's the same as an earlier sum. Returns whether it did.
 pub fn Collector.add(edit self, edit sums: Sums, position: Position, heap: Size) -> ignorable Bool {
+  // A position is never dropped for its hash alone.
+  claim result or Sums.are_equal returned true
+
   first = sums.parts.size
   strings_size = sums.strings.size
   @simplifier.each_land(position, land => {
@@ -160,6 +163,14 @@ fn Sums.sort_and_cancel(edit self, first: Size) {
 }
 
 fn Sums.are_equal(self, a: Sum, b: Sum) -> Bool {
+  claim if result {
+    a.heap == b.heap
+      and a.limit - a.first == b.limit - b.first
+      and every offset in 0..a.limit - a.first {
+        @land(a.first + offset) == @land(b.first + offset)
+      }
+  }
+
   if a.heap != b.heap or a.land_count() != b.land_count() { return false }
   for offset in 0..a.land_count() {
     if @string(@parts[a.first + offset]) != @string(@parts[b.first + offset]) { return false }

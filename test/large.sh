@@ -21,7 +21,9 @@ done
 
 # The search goes the same way on any number of cores.
 "$PROGRAM" 14x3 -p 1-2 --stats > out
-STET_CORES=1 "$PROGRAM" 14x3 -p 1-2 --stats | cmp - out
+for cores in 1 2 3 4; do
+  STET_CORES=$cores "$PROGRAM" 14x3 -p 1-2 --stats | cmp - out
+done
 
 # Each move uses up two dots, so this game lasts 2,501 moves.
 "$PROGRAM" 5002x1 --new-dot 2 | grep -qx 'Winning move: 1-2'
