@@ -6,7 +6,7 @@ import ./samples
 // Starts with up to five dots, and plays at random until at most a few free connections are left.
 fn random_board(seed: u64, max_free: Int) -> Board {
   var rng = random.new(seed)
-  groups = List.filled_by(rng.below(5) + 1, _ => Group { count: 1, capacity: u32(rng.below(5)) })
+  groups = List.filled_by(rng.below(5) + 1, _ => Group { count: 1, capacity: u32(rng.below(7)) })
   var board = Board.new(Rules.new(groups, if rng.below(4) == 0 { 2 } else { 3 }))
   while board.dots.sum(dot => dot.free()) > max_free {
     move = rng.choice(distinct_moves(board).0) else break
@@ -18,18 +18,22 @@ fn random_board(seed: u64, max_free: Int) -> Board {
 
 fn game_of(position: Position, board: Board) -> Game { samples.to_game(position, board.new_dot) }
 
-fn sums_of(positions: [Position]) -> Set<List<List<u8>>> {
-  var sums = Sums {}, collector = Collector.new()
-  for position in positions { collector.add(edit sums, position, 0) }
-  Set.of(List.filled_by(sums.list.size, index => sums.lands(index).map(land => land.list())))
-}
-
 test "the moves lead to the model's positions, once each" (seed: u64, max_free: u8) {
   board = random_board(seed, Int(max_free) % 16)
   moves = distinct_moves(board).0
-  expected = sums_of(game_of(Position.of_board(board), board).successors().map(samples.of_game))
-  expect sums_of(moves.map(move => position_after(board, move))) == expected
+  expected =
+    samples.sums_of(game_of(Position.of_board(board), board).successors().map(samples.of_game))
+  expect samples.sums_of(moves.map(move => position_after(board, move))) == expected
   expect moves.size == expected.size
+}
+
+test "untouched dots of different capacities are each tried" {
+  capacity = u32(each(2..12))
+  board = Board.new(
+    Rules.new([Group { count: 1, capacity }, Group { count: 1, capacity: capacity + 1 }], 3)
+  )
+  curves = distinct_moves(board).0.map(move => (move.from, move.to))
+  expect curves.sorted() == [(0, 0), (0, 1), (1, 1)]
 }
 
 test "the winning moves are those that the model says win" (seed: u64) {

@@ -48,6 +48,15 @@ test "the winner is named for whoever is to move" with scenarios {
   })
 }
 
+test "the players take turns" with scenarios {
+  with_tool(() => {
+    start = "10x1 --new-dot 2 -p 1-2 -p 3-4 -p 5-6"
+    expect verdict(start) == "Player 2 is to move, and player 1 wins."
+    expect verdict("{start} -p 7-8") == "Player 1 is to move, and wins.\nWinning move: 9-10"
+    expect verdict("{start} -p 7-8 -p 9-10") == "Player 2 is to move, and player 1 wins."
+  })
+}
+
 test "a game with no move is lost" with scenarios {
   with_tool(() => {
     for dots in ["0x3", "0", "1", "5x0 1"] {

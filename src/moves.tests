@@ -42,3 +42,9 @@ test "a land's moves lead to the same values as the model's" (seed: u64) {
     expect Set.of(found) == Set.of(expected)
   }
 }
+
+test "boundaries that only look alike are each tried" (seed: u64) {
+  land = samples.look_alikes(seed)
+  expected = samples.to_game(land, 3).successors().map(samples.of_game)
+  expect samples.sums_of(successors(land)) == samples.sums_of(expected)
+}

@@ -3,6 +3,7 @@ import random
 import ./model { Game }
 import ./position { Position }
 import ./simplify { Simplifier }
+import ./sums { Collector, Sums }
 
 // Reads a position such as "abac.d|bd". The dots are a, b, c and so on, a period ends a boundary,
 // and a bar ends a region. `free` has a digit for each dot's free connections.
@@ -88,4 +89,32 @@ pub fn lands(position: Position) -> List<Position> {
   var found = List<Position>(), simplifier = Simplifier.new()
   simplifier.each_land(position, land => found.push(land))
   found
+}
+
+// Returns a land with a few boundaries in one region, which are alike enough to be mistaken for
+// each other or for their mirror images. Random play seldom leaves such a region.
+pub fn look_alikes(seed: u64) -> Position {
+  var rng = random.new(seed), free = List<Size>(), region: model.Region = []
+  (size, most_free) = (rng.between(2, 4), rng.between(1, 3))
+  for _ in 0..rng.between(2, 3) {
+    var boundary = List.filled_by(size, at => free.size + at)
+    for _ in 0..size { free.push(rng.between(1, most_free)) }
+    if size == 4 and rng.chance(0.5) { boundary[2] = boundary[0] }
+    region.push(boundary)
+  }
+
+  var all_regions: List<model.Region> = [region]
+  if rng.chance(0.5) {
+    all_regions.push([[region[0][0], free.size]])
+    free.push(rng.between(1, 3))
+  }
+
+  lands(of_regions(all_regions, free))[0]
+}
+
+// Returns the different simplified positions among these, each as its lands' canonical strings.
+pub fn sums_of(positions: [Position]) -> Set<List<List<u8>>> {
+  var sums = Sums {}, collector = Collector.new()
+  for position in positions { collector.add(edit sums, position, 0) }
+  Set.of(List.filled_by(sums.list.size, index => sums.lands(index).map(land => land.list())))
 }

@@ -45,3 +45,13 @@ test "a symmetric land has one order" {
     expect examples.in_order(examples.redrawn(land, edit rng)) == examples.in_order(land)
   }
 }
+
+// Each of these boundaries differs from its mirror image, so they have to be reversed together.
+test "a region's boundaries keep their directions among themselves" {
+  var rng = random.new(1)
+  shape = each("abc.def", "abc.fed", "abc.def.ghi", "abc.def.ihg", "abc.fed|ag|dh")
+  land = examples.cells_of(samples.parse(shape, "123124134"))
+  for _ in 0..10 {
+    expect plain_string(examples.in_order(examples.redrawn(land, edit rng))) == plain_string(land)
+  }
+}

@@ -104,3 +104,7 @@ test "so do the moves of a land at all three limits" {
     and land.places.size == cells.max_places
   expect_plain_moves(land, 3)
 }
+
+test "so do the moves among boundaries that look alike" (seed: u64, is_spent: Bool) {
+  expect_plain_moves(samples.look_alikes(seed), if is_spent { 2 } else { 3 })
+}
