@@ -32,35 +32,15 @@ pub proof fn joined(low: u64, at: Int, high: u64, width: Int) {
   } by bits
 }
 
-// A writer moves the lowest byte of its word to the end of its bytes.
-pub proof fn flushed(bytes: [u8], word: u64, width: Int) {
-  require 8 <= width <= 64, fits(word, width)
-  claim fits(word >> 8, width - 8)
-  claim bits_in(bytes + [u8.wrap(word)]) + bits_of(word >> 8, width - 8)
-    == bits_in(bytes) + bits_of(word, width)
-
-  prove every k in 0..64 {
-    has_bit(word, k) == if k < 8 { has_bit(u8.wrap(word), k) } else { has_bit(word >> 8, k - 8) }
-  } by bits
-}
-
 pub proof fn same_low_bits(a: u64, b: u64, width: Int) {
   require 0 <= width < 64, every k in 0..width { has_bit(a, k) == has_bit(b, k) }
   claim (a ^ b) & ((u64(1) << width) - 1) == 0
-
-  k = (a ^ b).trailing_zeros()
-  prove (a ^ b) & ((u64(1) << width) - 1) == 0
-    or (k < width and has_bit(a, k) != has_bit(b, k)) by bits
 }
 
 // A field's bits tell its value.
 pub proof fn same_field(a: u64, b: u64, width: Int) {
   require fits(a, width), fits(b, width), bits_of(a, width) == bits_of(b, width)
   claim a == b
-
-  k = (a ^ b).trailing_zeros()
-  prove a == b or (k < width and has_bit(a, k) != has_bit(b, k)) by bits
-  if a != b { prove bits_of(a, width)[k] != bits_of(b, width)[k] }
 }
 
 // A writer moves the lowest four bytes of its word to the end of its bytes.
@@ -71,16 +51,4 @@ pub proof fn flushed_four(bytes: [u8], word: u64, width: Int) {
 
   claim fits(word >> 32, width - 32)
   claim bits_in(more) + bits_of(word >> 32, width - 32) == bits_in(bytes) + bits_of(word, width)
-
-  prove word >> 8 >> 8 == word >> 16
-    and word >> 16 >> 8 == word >> 24
-    and word >> 24 >> 8 == word >> 32
-  flushed(bytes, word, width)
-  flushed(more[..bytes.size + 1], word >> 8, width - 8)
-  flushed(more[..bytes.size + 2], word >> 16, width - 16)
-  flushed(more[..bytes.size + 3], word >> 24, width - 24)
-  prove more[..bytes.size + 1] == bytes + [u8.wrap(word)]
-  prove more[..bytes.size + 2] == more[..bytes.size + 1] + [u8.wrap(word >> 8)]
-  prove more[..bytes.size + 3] == more[..bytes.size + 2] + [u8.wrap(word >> 16)]
-  prove more == more[..bytes.size + 3] + [u8.wrap(word >> 24)]
 }

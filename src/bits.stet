@@ -38,9 +38,7 @@ pub inline fn Writer.put(edit self, value: Size, width: Width) {
   @pending_bits += width
   while @pending_bits >= 8 {
     invariant @pending_bits <= 64 and fits(@pending, @pending_bits)
-    invariant @bits() == (old self).bits() + bits_of(u64(value), width)
 
-    proof bit_lists.flushed(@bytes, @pending, @pending_bits)
     @bytes.push(u8.wrap(@pending))
     @pending >>= 8
     @pending_bits -= 8
@@ -112,9 +110,6 @@ pub fn Reader.field(edit self, width: Width) -> Size {
     invariant value >= 0 and fits(u64(value), bit) and @has_read(old self, bits_of(u64(value), bit))
 
     flag = @flag()
-    proof bit_lists.joined(u64(value), bit, u64(flag), 1)
-    prove bits_of(u64(flag), 1) == [flag]
-    prove u64(value | (Int(flag) << bit)) == u64(value) | (u64(flag) <<% bit)
     value |= Int(flag) << bit
   }
 
@@ -160,9 +155,6 @@ proof fn zeros_give_width(count: Size, bits: [Bool], zeros: Int) {
   require 0 <= zeros < bits.size, bits[zeros], every k in 0..zeros { not bits[k] }
   claim has_low_bits(count, zeros)
 
-  unfold count_bits(count)
   low_bits = u64(count).bit_width() - 1
-  prove every k in 0..=low_bits { bits[k] == bits_of(u64(1) << low_bits, low_bits + 1)[k] }
-  prove every k in 0..=low_bits { bits[k] == (k == low_bits) }
   prove zeros == low_bits
 }

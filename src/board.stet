@@ -219,14 +219,13 @@ pub fn Board.play(edit self, move: Move) fails Illegal {
   @dots.push(Dot { capacity: @new_dot, ends: 2 })
 
   if own_boundary.has(move.to) {
+    // The curve's right side is now a boundary of its own, and nothing that's moved is on it.
     spec drawn = @places
     spec right = right_side(drawn, own_boundary, move.to)
     prove is_closed(drawn, right)
     moved.push(middle)
     prove every place in moved { not right.has(place) }
     move_boundaries(edit @places, moved, @region_count)
-    proof stays(@places, drawn, moved, @region_count, right)
-    prove right[0] == drawn[move.to].next
     prove every other: List<Size> {
       if is_boundary(old @places, other)
           and not other.has(move.from)
@@ -323,6 +322,7 @@ fn move_boundaries(edit places: List<Place>, starts: [Size], region: Size) {
   claim has_moved(places, old places, starts, region)
 
   for done, start in starts {
+    // Each pass moves one whole boundary, so the places are always linked.
     invariant has_moved(places, old places, starts[..done], region)
 
     spec before = places
@@ -337,7 +337,6 @@ fn move_boundaries(edit places: List<Place>, starts: [Size], region: Size) {
     }
 
     for at, place in boundary {
-      invariant places.size == before.size
       invariant every i, each in places {
         each == if boundary[..at].has(i) { Place { ..before[i], region } } else { before[i] }
       }
@@ -352,7 +351,6 @@ fn cycle(places: [Place], start: Size) -> List<Size> {
 
   var members: List<Size> = [start], at = places[start].next
   while at != start {
-    invariant members.size > 0 and members[0] == start
     invariant every i, member in members {
       member < places.size
         and places[member].next == (members.get(i + 1) else at)

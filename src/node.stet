@@ -78,8 +78,6 @@ pub fn Node.costs(self) -> Costs {
 
   var win = infinite, loss = 0
   for done, option in @progress {
-    invariant 0 <= loss <= dearest and 0 <= win <= infinite
-    invariant every each in @progress[..done] { each.costs != lost }
     invariant if every each in @progress { is_plain(each.costs) } {
       if every each in @progress[..done] { each.costs == won } {
         win == infinite and loss == 0
@@ -182,10 +180,6 @@ fn Node.consult(edit self, table: Table) {
   }
 
   for index in 0..@progress.size {
-    invariant every values: Values {
-      if (old self).is_right(values) and table.agrees_with(values) { @follows(old self, values) }
-    }
-
     if @progress[index].costs != won { @look_up(index, table) }
     if @progress[index].costs == lost { return }
   }

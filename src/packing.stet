@@ -261,7 +261,6 @@ fn unpack_place(edit reader: Reader, edit open: List<Size>, edit land: Position)
       is_read_from(land, open, source) and reader.has_read(old reader, place_bits(source, at))
     }
   } by {
-    unfold place_bits(source, at)
     unfold progress(source.places, at + 1)
   }
 

@@ -101,7 +101,6 @@ pub fn Solver.find_lost(edit self, take sums: Sums) -> Size? {
   @path[0].node.begin(@table)
   var depth = 0
   loop {
-    invariant @path.first()?.node.limits == no_limits and 0 <= depth < @path.size
     invariant every values: Values {
       if @accepts(values) {
         (old self).accepts(values)
@@ -138,8 +137,7 @@ fn Solver.leave(edit self, depth: Size) {
   step = @path[depth]
   costs = step.node.costs()
   @table.record(step.node.land, step.node.heap, costs, work: @visits - step.entered_at)
-  child: ProofOnly<Node> = proof_only(step.node)
-  @path[depth - 1].node.learn(child, costs, @table)
+  @path[depth - 1].node.learn(proof_only(step.node), costs, @table)
 }
 
 fn Solver.enter(edit self, depth: Size) {

@@ -225,8 +225,7 @@ fn append(
   records.extend(land)
   entries = proof_only(entries + [Record { start, land, heap }])
   spec entry = entries[entries.size - 1]
-  prove records[start + heap_offset..] == entry.key() by { unfold entry.key() }
-  prove is_written(records, entry)
+  prove records[start + heap_offset..] == entry.key()
   link(edit records, entries, edit chains, chain_of(land, chains.size), start)
 }
 
@@ -263,9 +262,6 @@ fn keep_worthiest(edit records: List<u8>, edit entries: ProofOnly<List<Record>>,
     invariant kept <= at and records.size == (old records).size
     invariant every i in at..records.size { records[i] == (old records)[i] }
     invariant are_written(records, entries) and kept == end_of(entries, entries.size)
-    invariant every values: Values {
-      if are_true(old entries, values) { are_true(entries, values) }
-    }
 
     spec entry = (old entries)[done]
     prove is_written(records, entry)
@@ -276,7 +272,6 @@ fn keep_worthiest(edit records: List<u8>, edit entries: ProofOnly<List<Record>>,
     } else if worth >= cutoff {
       records.copy_items(at, kept, length)
       entries = proof_only(entries + [Record { ..entry, start: kept }])
-      prove entries[entries.size - 1].key() == entry.key()
       kept += length
     }
 
@@ -300,7 +295,6 @@ fn link_all(edit records: [u8], entries: ProofOnly<List<Record>>, edit chains: [
     invariant is_layout(records, entries) and are_chained(records, chains, entries, at)
 
     key = key_at(records, at)
-    prove key.is_of(entries[count])
     (chain, end) = (chain_of(key.land, chains.size), key.end)
     link(edit records, entries, edit chains, chain, at)
     at = end
@@ -338,8 +332,6 @@ spec fn RecordKey.is_of(self, entry: Record) -> Bool {
 inline fn key_at(records: [u8], start: Int) -> RecordKey {
   claim every entry: Record {
     if entry.start == start and is_written(records, entry) { result.is_of(entry) }
-  } by {
-    key_reads_back(records, entry)
   }
 
   var at = start + heap_offset

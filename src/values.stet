@@ -33,8 +33,6 @@ pub proof fn xor_of_few(items: [u64], first: Int, limit: Int) {
   claim if 0 <= first < items.size and limit == first + 1 {
     xor_of(items, first, limit) == items[first]
   }
-
-  unfold xor_of(items, first, limit) 2
 }
 
 pub proof fn xor_of_same(a: [u64], b: [u64], first: Int, limit: Int) {
@@ -48,8 +46,6 @@ pub proof fn xor_of_same(a: [u64], b: [u64], first: Int, limit: Int) {
 
   decreases limit
 
-  unfold xor_of(a, first, limit)
-  unfold xor_of(b, first, limit)
   if 0 <= first < limit { xor_of_same(a, b, first, limit - 1) }
 }
 
@@ -67,8 +63,6 @@ pub proof fn xor_without(items: [u64], first: Int, limit: Int, gap: Int, fewer: 
 
   decreases limit
 
-  unfold xor_of(items, first, limit)
-  unfold xor_of(fewer, start, end)
   if limit - 1 > first {
     xor_without(items, first, limit - 1, gap, fewer, start)
     if gap < limit {
@@ -84,5 +78,4 @@ pub proof fn xor_into_heap(heap: u64, items: [u64], first: Int, limit: Int, gap:
   claim (heap ^ items[gap]) ^ xor_of(rest, first + 1, limit) == heap ^ xor_of(items, first, limit)
 
   xor_without(items, first, limit, gap, rest, first + 1)
-  xor_in_any_order(heap, xor_of(rest, first + 1, limit), items[gap])
 }

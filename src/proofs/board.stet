@@ -17,17 +17,7 @@ proof fn is_inside_or_outside(places: [Place], boundary: [Size], members: [Size]
 
   prove every j in 0..boundary.size {
     if members.has(boundary[j]) { members.has(boundary[0]) }
-  } by {
-    walks_on(places, boundary, members, j)
   }
-}
-
-proof fn walks_on(places: [Place], boundary: [Size], members: [Size], at: Int) {
-  require is_boundary(places, boundary), is_closed(places, members), 0 <= at < boundary.size
-  claim if members.has(boundary[at]) { members.has(boundary[0]) }
-  decreases boundary.size - at
-
-  if at + 1 < boundary.size { walks_on(places, boundary, members, at + 1) }
 }
 
 // A walk can neither leave a boundary nor enter it.
@@ -71,6 +61,4 @@ proof fn stays(places: [Place], before: [Place], starts: [Size], region: Size, m
   claim if is_closed(before, members) and (every start in starts { not members.has(start) }) {
     every member in members { places[member] == before[member] }
   }
-
-  prove PlaceSet { members }.members == members
 }

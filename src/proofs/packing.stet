@@ -33,7 +33,6 @@ proof fn names_are_distinct(places: [Size], done: Int) {
     if now.names.has(places[at]) { now.open.has(places[at]) }
   }
 
-  unfold progress(places, done)
   if done > 0 { names_are_distinct(places, done - 1) }
 }
 
@@ -149,7 +148,6 @@ proof fn next_place(land: Position, from: Int, at: Int, to: Int) {
   )
   decreases to - at
 
-  unfold places_bits(land, from, to)
   if at + 1 < to { next_place(land, from, at, to - 1) }
 }
 
@@ -160,7 +158,6 @@ proof fn next_boundary(land: Position, from: Int, at: Int, to: Int) {
   )
   decreases to - at
 
-  unfold boundaries_bits(land, from, to)
   if at + 1 < to { next_boundary(land, from, at, to - 1) }
 }
 
@@ -169,6 +166,5 @@ proof fn next_region(land: Position, at: Int, to: Int) {
   claim (regions_bits(land, at) + region_bits(land, at)).is_prefix_of(regions_bits(land, to))
   decreases to - at
 
-  unfold regions_bits(land, to)
   if at + 1 < to { next_region(land, at, to - 1) }
 }

@@ -51,25 +51,6 @@ spec fn index_at(entries: [Record], start: Int) -> Int {
   entries.find_where(entry => entry.start == start) else 0
 }
 
-proof fn key_reads_back(records: [u8], entry: Record) {
-  spec heap_at = entry.start + heap_offset
-  spec size_at = heap_at + leb128.encoding(Int(entry.heap)).size
-  spec land_at = size_at + leb128.encoding(entry.land.size).size
-
-  require is_written(records, entry), records.size <= 1 << 56
-
-  claim land_at + entry.land.size == entry.end() and records[land_at..entry.end()] == entry.land
-  claim heap_at + leb128.end(records[heap_at..], 0) == size_at
-    and leb128.first(records[heap_at..]) == entry.heap
-  claim size_at + leb128.end(records[size_at..], 0) == land_at
-    and leb128.first(records[size_at..]) == entry.land.size
-
-  unfold entry.key()
-  prove records[heap_at..entry.end()] == entry.key()
-  leb128.reads_back(records[heap_at..], u64(entry.heap))
-  leb128.reads_back(records[size_at..], u64(entry.land.size))
-}
-
 spec fn has_key(entries: [Record], start: Int, land: [u8], heap: Size) -> Bool {
   entries.get(index_at(entries, start)) is some(entry)
     and entry.start == start

@@ -252,7 +252,6 @@ fn Facts.add(edit self, hash: u32, string: [u8]) -> Size? {
   @records.extend([0, 0, u8(string.size)])
   @records.extend(string)
   @entries = proof_only(@entries + [Record { start, string, fact: 0 }])
-  prove @entries[@entries.size - 1].start == start
   link(edit @slots, @offset_bits, hash, start)
   @count += 1
   start
@@ -290,9 +289,6 @@ fn keep_worthiest(edit records: List<u8>, edit entries: ProofOnly<List<Record>>,
     invariant kept <= at and records.size == (old records).size
     invariant every i in at..records.size { records[i] == (old records)[i] }
     invariant are_written(records, entries) and kept == end_of(entries, entries.size)
-    invariant every values: Values {
-      if are_true(old entries, values) { are_true(entries, values) }
-    }
 
     spec entry = (old entries)[done]
     prove is_written(records, entry)
@@ -328,9 +324,7 @@ fn link_all(
   var at = 0, count = 0
   while at < records.size {
     invariant 0 <= count <= entries.size and at == end_of(entries, count)
-    invariant is_index(slots, offset_bits, entries)
 
-    prove entries[count].start == at
     link(edit slots, offset_bits, records.load_le32(at), at)
     at += length_at(records, at)
     count += 1

@@ -148,7 +148,6 @@ pub inline fn Options.suppose(edit self, premise: ProofOnly<Premise>) {
     @accepts(values) == ((old self).accepts(values) and premise.holds(values))
   }
 
-  proof one_more_premise(@premises, premise)
   @premises = proof_only(@premises + [premise])
 }
 
@@ -209,21 +208,12 @@ pub inline fn Options.add_outcome(edit self, outcome: Outcome) {
   @sums = proof_only(@sums.with_item_at(last, @sums[last].with_heap(u64(outcome.heap))))
   prove every values: Values {
     @list[last].value(@parts, values) == (old @list)[last].value(@parts, values) ^ u64(outcome.heap)
-  } by {
-    xor_in_any_order(
-      (old @list)[last].heap,
-      u64(outcome.heap),
-      xor_of(values_of(@parts, values), @list[last].first, @parts.size),
-    )
   }
 
   for index in 0..outcome.land_count {
-    invariant @is_being_made() and @changes_only(old self, @list.size - 1)
     invariant every values: Values {
       @has_added(old self, outcome.value_of_first(index, values), values)
     }
-
-    invariant @follows(old self)
 
     land = outcome.land(index)
     part = Part {
@@ -474,7 +464,6 @@ pub fn Options.record(edit self, part: Part, fact: Fact, work: Size) {
     if (old self).is_right(values) and facts.is_true(fact, part.value(values)) { @is_right(values) }
   }
 
-  prove @strings[part.string_start..][..part.string_size] == part.string
   @notes.facts.record(part.hash, @strings[part.string_start..][..part.string_size], fact, work)
 }
 

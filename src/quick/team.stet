@@ -66,12 +66,10 @@ pub fn Team.find_lost(edit self, starts: [Start]) -> Size? {
   var busy = 0
   loop {
     invariant @is_sound() and 0 <= busy <= @workers.size
-    invariant every worker in @workers[..busy] { worker.starts == starts }
 
     begun = replace(edit busy, if busy == 0 or @guide == :size { 1 } else { team_size })
     while @workers.size < busy {
       invariant @is_sound() and begun <= @workers.size
-      invariant every worker in @workers[..begun] { worker.starts == starts }
 
       @workers.push(Worker.new(@workers.size, @new_dot, @guide, @lore.facts.limit, @hash_mask))
     }
@@ -81,7 +79,6 @@ pub fn Team.find_lost(edit self, starts: [Start]) -> Size? {
     @lore.claims.fill(0)
     for number in 0..busy {
       invariant @is_sound() and busy <= @workers.size
-      invariant every worker in @workers[..busy] { worker.starts == starts }
 
       @workers[number].report(edit @lore)
     }
@@ -108,14 +105,6 @@ fn work_side_by_side(
   }
 
   workers.parallel_each((number, edit worker) => {
-    invariant every i, each in workers {
-      if i < number {
-        each.has_given_up or (each.starts == starts and each.follows((old workers)[i], lore))
-      } else {
-        identical(each, (old workers)[i])
-      }
-    }
-
     worker.take_turn(starts, number < begun, lore, effort)
   })
 

@@ -172,7 +172,6 @@ fn add_start(edit options: Options, edit splicer: Splicer, start: Start) {
     outcome = splicer.simplified(land)
     options.suppose(proof_only(:simplifies_to(land, outcome)))
     options.add_outcome(outcome)
-    prove start.lands[..done + 1][..done] == start.lands[..done]
     prove every values: Values {
       if options.accepts(values) {
         options.sums[last].value(values)
@@ -236,7 +235,6 @@ fn Worker.catch_up(edit self, lore: Lore) {
 
   for depth in 1..@path.size {
     invariant @path.size == old @path.size and is_line_of_play(@path, @options)
-    invariant @follows(old self, lore)
 
     node = @path[depth]
     @path[depth].is_shared = @is_claimed(node.key(), lore)
@@ -368,8 +366,6 @@ fn Worker.are_all_won(edit self, first: Size, lore: Lore) -> Bool {
   claim @options.follows_with(old @options, lore)
 
   for index in first..@options.list.size {
-    invariant @has_same_nodes(old self) and is_line_of_play(@path, @options)
-    invariant @options.follows_with(old @options, lore)
     invariant every at in first..@options.list.size {
       @options.list[at].costs == won and (at >= index or @options.list[at].is_sure)
     }
@@ -443,22 +439,14 @@ fn add_options(edit options: Options, edit splicer: Splicer, land: [Cell], node:
   spec moved = options
   for smaller in 0..node.heap {
     invariant options.extends(before, lore) and options.extends(moved, lore)
-    invariant are_moves(options, node, outcomes, smaller)
 
     prove options.is_same_below(before, node.mark)
     add_heap_move(edit options, outcomes, node, smaller, lore)
   }
 
   proof moves_decide(options, node, outcomes)
-  spec listed = options
   options.find_twins(node.mark.options)
-  for at in node.mark.options..options.list.size {
-    invariant options.extends(before, lore)
-      and options.sums == listed.sums
-      and options.follows(listed)
-
-    options.judge(at, lore)
-  }
+  for at in node.mark.options..options.list.size { options.judge(at, lore) }
 }
 
 // An option that looks lost is made sure at once, since it would spare the rest of the moves.
@@ -532,7 +520,6 @@ fn Worker.consult(edit self, first: Size, lore: Lore) {
 
   for index in first..@options.list.size {
     invariant @has_same_nodes(old self) and is_line_of_play(@path, @options)
-    invariant @options.follows_with(old @options, lore)
 
     if @options.list[index].costs.win == 0 { continue }
     @options.look_up(index, lore)

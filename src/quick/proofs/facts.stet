@@ -48,14 +48,10 @@ spec fn is_index(slots: [u32], offset_bits: Int, entries: [Record]) -> Bool {
 
 proof fn slot_keeps_offset(hash: u32, offset_bits: Size, start: u32) {
   require offset_bits <= 32, start + 1 < 1 << offset_bits
-  claim offset_in(tag_of(hash, offset_bits) | u32(start + 1), offset_bits) == start by {
-    unfold offset_in(tag_of(hash, offset_bits) | u32(start + 1), offset_bits)
-  }
+  claim offset_in(tag_of(hash, offset_bits) | u32(start + 1), offset_bits) == start
 }
 
 proof fn tag_leaves_offset(hash: u32, offset_bits: Size, slot: u32) {
   require offset_bits <= 32, Int(slot ^ tag_of(hash, offset_bits)) >> offset_bits == 0
-  claim offset_in(slot, offset_bits) == Int(slot ^ tag_of(hash, offset_bits)) - 1 by {
-    unfold offset_in(slot, offset_bits)
-  }
+  claim offset_in(slot, offset_bits) == Int(slot ^ tag_of(hash, offset_bits)) - 1
 }

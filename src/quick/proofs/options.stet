@@ -106,9 +106,3 @@ pub spec fn Options.has_added(self, before: Options, value: u64, values: Values)
     and last >= 0
     and @sums[last].value(values) == before.sums[last].value(values) ^ value
 }
-
-proof fn one_more_premise(premises: [Premise], premise: Premise) {
-  claim every values: Values {
-    all_hold(premises + [premise], values) == (all_hold(premises, values) and premise.holds(values))
-  }
-}

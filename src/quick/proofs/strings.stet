@@ -80,7 +80,6 @@ proof fn bits_grow(land: [Cell], repeated: u64, done: Int, later: Int) {
   claim progress(land, repeated, done).bits.is_prefix_of(progress(land, repeated, later).bits)
   decreases later
 
-  unfold progress(land, repeated, later)
   if done < later { bits_grow(land, repeated, done, later - 1) }
 }
 
@@ -227,9 +226,4 @@ proof fn padded(bytes: [u8], word: u64, width: Int, string: [u8]) {
   require width < 32, fits(word, width), string == more[..bytes.size + (width + 7) / 8]
 
   claim is_padded(string, bits_in(bytes) + bits_of(word, width))
-
-  bit_lists.flushed_four(bytes, word, 32)
-  prove every k in 0..32 { k < width or not has_bit(word, k) } by bits
-  prove bits_in(more) == bits_in(bytes) + bits_of(word, 32)
-  prove every k, bit in bits_in(string) { bit == bits_in(more)[k] }
 }

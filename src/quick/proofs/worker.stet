@@ -108,7 +108,6 @@ proof fn moves_decide(options: Options, node: Node, outcomes: [Outcome]) {
         == has_lost(options.sums, node.mark.options, options.sums.size, values)
     }
   } by {
-    unfold has_lost(options.sums, node.mark.options, options.sums.size, values)
     value = node.part.value(values)
     if value < node.heap {
       prove options.sums[node.mark.options + outcomes.size + Int(value)].value(values) == 0
