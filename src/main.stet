@@ -56,30 +56,31 @@ fn read_board(options: Options) -> Board {
   board
 }
 
+// The next search may take hours or be interrupted, so a line isn't left in a buffer.
+fn show(line: Str) { io.write_stdout("{line}\n") }
+
 fn run(options: Options) {
   board = read_board(options)
-  Console.print(notation.board_text(board))
-  Console.print(report.packed_line(board))
+  show(notation.board_text(board))
+  show(report.packed_line(board))
 
   var solver = Solver.new(board.new_dot, options.table << 20)
   position = Position.of_board(board)
   is_lost = solver.is_lost(position)
-  Console.print(report.winner_line(options.play.size, is_lost))
-  if not is_lost {
-    Console.print(report.moves_line(board, edit solver, options.all))
-  }
-
-  if options.value {
-    Console.print("Sprague-Grundy value: {solver.value(position)}")
-  }
-
-  if options.stats { Console.print(report.stats_line(solver)) }
+  show(report.winner_line(options.play.size, is_lost))
+  if not is_lost { show(report.moves_line(board, edit solver, options.all)) }
+  if options.value { show("Sprague-Grundy value: {solver.value(position)}") }
+  if options.stats { show(report.stats_line(solver)) }
 }
 
 fn main() -> u8 {
   options = cli.read<Options>("curves") catch e { return cli.report(e) }
   run(options) catch e {
-    return io.report(2, "curves: {system.unquoted_line(e.message)}")
+    return match e {
+      Refused(refused) => io.report(2, "curves: {system.unquoted_line(refused.message)}")
+      io.Error(lost) if lost.reason is :closed => 141
+      io.Error(lost) => io.report(101, "curves: {lost.unquoted()}")
+    }
   }
 
   0
