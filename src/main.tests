@@ -83,6 +83,15 @@ test "all the winning moves, the value and the table's size can be asked for" wi
   })
 }
 
+// Each curve leaves a boundary with one free connection, so these two games are the same.
+test "a winning move is found among many boundaries that are alike" with scenarios {
+  with_tool(() => {
+    curves = List.filled_by(24, pair => "-p {2 * pair + 1}-{2 * pair + 2}").join(" ")
+    expect verdict("24x1 2") == "Player 1 is to move, and wins.\nWinning move: 25-25"
+    expect verdict("48x1 2 {curves}") == "Player 1 is to move, and wins.\nWinning move: 49-49"
+  })
+}
+
 test "a bad move is refused, with its number" with scenarios {
   with_tool(() => {
     expect run_command("3 -p 1-1 -p 1.1-1.1")
