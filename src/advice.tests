@@ -18,13 +18,16 @@ fn random_board(seed: u64, max_free: Int) -> Board {
 
 fn game_of(position: Position, board: Board) -> Game { samples.to_game(position, board.new_dot) }
 
-test "the moves lead to the model's positions, once each" (seed: u64, max_free: u8) {
-  board = random_board(seed, Int(max_free) % 16)
+fn expect_model_moves(board: Board) {
   moves = distinct_moves(board).0
   expected =
     samples.sums_of(game_of(Position.of_board(board), board).successors().map(samples.of_game))
   expect samples.sums_of(moves.map(move => position_after(board, move))) == expected
   expect moves.size == expected.size
+}
+
+test "the moves lead to the model's positions, once each" (seed: u64, max_free: u8) {
+  expect_model_moves(random_board(seed, Int(max_free) % 16))
 }
 
 test "untouched dots of different capacities are each tried" {
@@ -59,4 +62,80 @@ test "whoever follows the advice draws the last curve" (seed: u64) {
   }
 
   expect not is_winners_turn
+}
+
+// Random curves on a few dots, which leave at most one live boundary in the first region.
+data Drawing { capacities: List<Int>, new_dot: Capacity, moves: List<Move> }
+
+fn board_of(capacities: [Int], new_dot: Capacity) -> Board {
+  Board.new(Rules.new(capacities.map(each => Group { count: 1, capacity: u32(each) }), new_dot))
+}
+
+fn random_drawing(edit rng: random.Rng) -> Drawing {
+  capacities = List.filled_by(rng.between(1, 3), _ => rng.between(1, 4))
+  var drawing = Drawing { capacities, new_dot: u32(rng.between(2, 3)), moves: [] }
+  var board = board_of(capacities, drawing.new_dot)
+  while board.boundaries(0).size > 1 or rng.chance(0.4) {
+    move = rng.choice(distinct_moves(board).0) else break
+    board.play(move)
+    drawing.moves.push(move)
+  }
+
+  drawing
+}
+
+// Draws it on each set of dots. They lie side by side, with one more dot that has room for a loop.
+fn Drawing.repeated(self, capacities: [List<Int>]) -> Board {
+  size = @capacities.size
+  var board = board_of(capacities.flatten() + [2], @new_dot)
+  for index in 0..capacities.size {
+    (dots, places) = (board.dots.size, board.places.size)
+    for move in @moves {
+      board.play(Move {
+        from: renumbered(move.from, size, index, places),
+        to: renumbered(move.to, size, index, places),
+        left: move.left.map(dot => renumbered(dot, size, index, dots)),
+      })
+    }
+  }
+
+  board
+}
+
+// A drawing's own `size` dots or places are numbered first, and those that its curves add later.
+fn renumbered(number: Size, size: Size, copy_index: Int, first_added: Size) -> Size {
+  if number < size { copy_index * size + number } else { first_added + number - size }
+}
+
+test "each copy of a drawing adds as many moves to try as the one before" (seed: u64) {
+  var rng = random.new(seed)
+  drawing = random_drawing(edit rng)
+  tries = [2, 3, 4, 5].map(copies => {
+    var count = 0
+    each_move(drawing.repeated(List.filled(copies, drawing.capacities)), 0, _ => { count += 1 })
+    count
+  })
+
+  expect tries[2] - tries[1] == tries[1] - tries[0] and tries[3] - tries[2] == tries[1] - tries[0]
+}
+
+// The copies may be the same, be mirror images, or differ only in the regions behind them.
+test "drawings that only look alike are each tried" (seed: u64) {
+  var rng = random.new(seed)
+  drawing = random_drawing(edit rng)
+  board = drawing.repeated(
+    List.filled_by(3, _ => drawing.capacities.map(capacity => capacity + Int(rng.chance(0.3))))
+  )
+  expect_model_moves(board)
+}
+
+// Each star has three points round a dead dot, and only two of the stars turn the same way.
+test "a boundary isn't taken for its mirror image" {
+  var board = board_of([3, 2, 3, 4, 3, 2, 3, 4, 3, 2, 4, 3], 2)
+  for center in [0, 4, 8] {
+    for point in center + 1..=center + 3 { board.play(Move { from: center, to: point }) }
+  }
+
+  expect kinds_in(board, 0).map(kind => kind.size) == [2, 1]
+  expect_model_moves(board)
 }
