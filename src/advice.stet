@@ -1,6 +1,7 @@
 // Finds winning moves on the board as it's drawn, so that they name the player's own dots.
 import ./board { Board, Move }
 import ./position { Position }
+import ./rules { Capacity }
 import ./solver { Solver }
 import ./sums { Collector, Sums }
 
@@ -34,19 +35,39 @@ fn position_after(board: Board, move: Move) -> Position {
   Position.of_board(next)
 }
 
-// Boundaries that are interchangeable: the untouched dots of one capacity, or else a single
-// boundary.
+// Boundaries that are interchangeable. It only matters how many of them a curve encloses, so a
+// region with n of them has n + 1 choices in place of 2^n.
 type Kind = List<List<Size>>
+
+type Shape = untouched(Capacity) | drawn(List<List<u8>>)
 
 // Dead boundaries are left out, since it doesn't matter which side of a curve they're on.
 fn kinds_in(board: Board, region: Size) -> List<Kind> {
-  board.boundaries(region)
+  live = board.boundaries(region)
     .filter(places => places.any(place => board.dots[board.places[place].dot].free() > 0))
-    .group_by(places => {
-      dot = board.dots[board.places[places[0]].dot]
-      if dot.ends == 0 { (true, Int(dot.capacity)) } else { (false, Int(places[0])) }
-    })
-    .values()
+  if live.size == 1 { return [live] }
+  live.group_by(places => shape_of(board, places)).values()
+}
+
+// A boundary with curves is known by the strings that the board would have if the rest of its
+// region held only a marker. Those take in the regions behind it too.
+fn shape_of(board: Board, boundary: List<Size>) -> Shape {
+  place = board.places[boundary[0]]
+  if board.dots[place.dot].ends == 0 { return :untouched(board.dots[place.dot].capacity) }
+
+  // No real dot has so many free connections, and the three tell a boundary from its mirror image.
+  var position = Position { free: board.dots.map(dot => Size(dot.free())) }
+  position.free.extend([1 << 32, 2 << 32, 3 << 32])
+  position.add_boundary([board.dots.size, board.dots.size + 1, board.dots.size + 2])
+  position.add_boundary(boundary.map(member => board.places[member].dot))
+  position.end_region()
+  for region in 0..board.region_count {
+    if region != place.region { position.add_region(board, region) }
+  }
+
+  var sums = Sums {}, collector = Collector.new()
+  collector.add(edit sums, position, 0)
+  :drawn(sums.lands(0).map(land => land.list()))
 }
 
 fn each_move(board: Board, region: Size, visit: fn(Move)) {

@@ -32,16 +32,17 @@ fn divides(starts: [Size], total: Int) -> Bool {
 
 pub fn Position.of_board(board: Board) -> Position {
   var position = Position { free: board.dots.map(dot => Size(dot.free())) }
-  for region in 0..board.region_count {
-    for boundary in board.boundaries(region) {
-      for place in boundary { position.places.push(board.places[place].dot) }
-      position.end_boundary()
-    }
+  for region in 0..board.region_count { position.add_region(board, region) }
+  position
+}
 
-    position.end_region()
+pub fn Position.add_region(edit self, board: Board, region: Size) {
+  for boundary in board.boundaries(region) {
+    for place in boundary { @places.push(board.places[place].dot) }
+    @end_boundary()
   }
 
-  position
+  @end_region()
 }
 
 pub fn Position.region_count(self) -> Int { @region_starts.size - 1 }
