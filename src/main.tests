@@ -92,6 +92,19 @@ test "a winning move is found among many boundaries that are alike" with scenari
   })
 }
 
+// Dots 1 to 12 each have a loop, round a second loop, round a dot that's unlike the others.
+test "a game with many loops that differ only deep inside is solved" with scenarios {
+  with_tool(() => {
+    var game = "24x3 1 2 3 4 5 6 7 8 9 10 11 12 --new-dot 2"
+    for dot in 1..=12 {
+      (inner, center) = (dot + 12, dot + 24)
+      game.add(" -p {dot}-{dot}/{inner},{center} -p {inner}-{inner}/{center}")
+    }
+
+    expect verdict(game).starts_with("Player 1 is to move, and ")
+  })
+}
+
 test "a bad move is refused, with its number" with scenarios {
   with_tool(() => {
     expect run_command("3 -p 1-1 -p 1.1-1.1")
