@@ -130,3 +130,48 @@ test "a land that comes up again gets the same string" (seeds: [u64; 4]) {
     expect output == string_of(land)
   }
 }
+
+// Returns a land with seven branches. Each is a row of regions that leads to some random land, so
+// they look alike from the middle, which is a boundary, a region or a dot.
+fn branching_land(edit rng: random.Rng) -> Position {
+  var free: List<Size> = List.filled(7, 1), regions = List<model.Region>()
+  roots = List.filled_by(7, dot => dot)
+  match rng.below(3) {
+    0 => regions.push([roots])
+    1 => regions.push(roots.map(root => List.filled(1, root)))
+    else => {
+      for root in roots { regions.push([[root, free.size]]) }
+      free.push(7)
+    }
+  }
+
+  length = rng.between(1, 4)
+  for root in roots {
+    var tip = root
+    for _ in 0..length {
+      regions.push([[tip, free.size]])
+      tip = free.size
+      free.push(1)
+    }
+
+    game = samples.random_game(u64(rng.below(1 << 32)), max_free: 8)
+    land = samples.lands(samples.of_game(game)).first() else samples.parse("a", "2")
+    var added = samples.regions(land)
+      .map(region => { region.map(boundary => boundary.map(dot => free.size + dot)) })
+    added[0].push([tip])
+    regions.append(added)
+    free.extend(land.free)
+  }
+
+  samples.lands(samples.of_regions(regions, free))[0]
+}
+
+test "branches that differ far from the middle aren't tried in every order" (seed: u64) {
+  var rng = random.new(seed), canonizer = Canonizer.new(), output = List<u8>()
+  land = branching_land(edit rng)
+  canonizer.add_string(land, edit output)
+
+  // There are 5,040 orders. Each branch may still have two ways round.
+  expect canonizer.seen.size <= 1 << 7
+  expect string_of(redrawn(land, edit rng)) == output
+}
