@@ -16,6 +16,8 @@ data Choice { taken: Size, count: Size }
 
 pub fn Choices.new() -> Choices { Choices {} }
 
+pub fn Choices.restart(edit self) { @path.clear() }
+
 // Abandons all that's below the first few ties, and moves on to the next path. Returns how many
 // choices it shares with the last one, or none if there are no more paths.
 pub fn Choices.advance(edit self, max_depth_kept: Size) -> Size? {
@@ -62,6 +64,9 @@ pub fn Arranger.prepare(edit self, land: Position) {
   @prints.compute(land)
   @arranged.reset(land.free)
 }
+
+// Takes longer to tell the land's places apart, and so leaves fewer ties.
+pub fn Arranger.sharpen(edit self, land: Position) { @prints.sharpen(land) }
 
 pub fn Arranger.arrange(edit self, land: Position, edit choices: Choices) {
   choices.depth = 0

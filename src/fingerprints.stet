@@ -22,6 +22,33 @@ pub fn Fingerprints.new() -> Fingerprints { Fingerprints {} }
 pub fn Fingerprints.compute(edit self, land: Position) {
   land.find_homes(edit @homes)
   @color_dots(land)
+  @hash_boundaries(land)
+}
+
+// Call this after `compute`, which looks only as far as the next regions. It takes in the whole
+// land, by spreading the hashes one region further in each round.
+pub fn Fingerprints.sharpen(edit self, land: Position) {
+  for _ in 0..land.region_count() {
+    for region in 0..land.region_count() {
+      start = land.boundary_starts[land.first_boundary(region)]
+      var forward = u64(0), backward = u64(0)
+      for at in start..start + land.region(region).size {
+        forward +%= mix(@forward[at])
+        backward +%= mix(@backward[at])
+      }
+
+      // Both directions count alike, since a region may be mirrored.
+      for at, dot in land.region(region) {
+        @colors[dot] +%= mix(@forward[start + at] +% forward)
+          +% mix(@backward[start + at] +% backward)
+      }
+    }
+
+    @hash_boundaries(land)
+  }
+}
+
+fn Fingerprints.hash_boundaries(edit self, land: Position) {
   refill(edit @forward, land.places.size, 0)
   refill(edit @backward, land.places.size, 0)
   refill(edit @last_seen, land.free.size, 0)
