@@ -105,6 +105,15 @@ test "a game with many loops that differ only deep inside is solved" with scenar
   })
 }
 
+// Each loop has a dot inside. The second game has too many dots for the quick search.
+test "a game with many loops that are alike is solved" with scenarios {
+  count = each(25, 33)
+  with_tool(() => {
+    loops = List.filled_by(count, dot => "-p {dot + 1}-{dot + 1}/{count + dot + 1}").join(" ")
+    expect verdict("{2 * count}x3 2 --new-dot 2 {loops}").starts_with("Player 2 is to move, and ")
+  })
+}
+
 test "a bad move is refused, with its number" with scenarios {
   with_tool(() => {
     expect run_command("3 -p 1-1 -p 1.1-1.1")
