@@ -48,3 +48,14 @@ test "boundaries that only look alike are each tried" (seed: u64) {
   expected = samples.to_game(land, 3).successors().map(samples.of_game)
   expect samples.sums_of(successors(land)) == samples.sums_of(expected)
 }
+
+test "each copy of a boundary adds as many moves as the one before" (seed: u64) {
+  counts = [3, 4, 5].map(count => successors(samples.arranged(samples.copies(seed, count))).size)
+  expect counts[2] - counts[1] == counts[1] - counts[0]
+}
+
+test "copies that differ a little are each tried" (seed: u64) {
+  land = samples.arranged(samples.copies(seed, 3, slips: 0.15))
+  expected = samples.to_game(land, 3).successors().map(samples.of_game)
+  expect samples.sums_of(successors(land)) == samples.sums_of(expected)
+}

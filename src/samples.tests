@@ -1,6 +1,7 @@
 // Positions for the tests, and conversions between them and the model's games.
 import random
 import ./model { Game }
+import ./packing
 import ./position { Position }
 import ./simplify { Simplifier }
 import ./sums { Collector, Sums }
@@ -110,6 +111,34 @@ pub fn look_alikes(seed: u64) -> Position {
   }
 
   lands(of_regions(all_regions, free))[0]
+}
+
+// Returns a land whose first region has a dot with two free connections, and copies of one boundary
+// of a random game, each with the regions behind it. With `slips` above 0, that's the chance that a
+// copy is mirrored, and that each of its dots has one more free connection.
+pub fn copies(seed: u64, count: Int, slips: F64 = 0.0) -> Position {
+  var rng = random.new(seed), free: List<Size> = [2], all_regions: List<model.Region> = [[[0]]]
+  land = lands(of_game(random_game(seed, max_free: 8))).first() else parse("a", "2")
+  var behind = regions(land)
+  boundary = behind.remove(rng.below(behind.size))[0]
+  for _ in 0..count {
+    own = boundary.map(dot => free.size + dot)
+    all_regions[0].push(if rng.chance(slips) { own.reversed() } else { own })
+    for region in behind {
+      all_regions.push(region.map(dots => dots.map(dot => free.size + dot)))
+    }
+
+    for had in land.free { free.push(had + Int(rng.chance(slips))) }
+  }
+
+  lands(of_regions(all_regions, free))[0]
+}
+
+// Returns the land as the searches get it, in its canonical order.
+pub fn arranged(land: Position) -> Position {
+  var sums = Sums {}, collector = Collector.new()
+  collector.add(edit sums, land, 0)
+  packing.unpack(sums.lands(0)[0])
 }
 
 // Returns the different simplified positions among these, each as its lands' canonical strings.

@@ -108,3 +108,18 @@ test "so do the moves of a land at all three limits" {
 test "so do the moves among boundaries that look alike" (seed: u64, is_spent: Bool) {
   expect_plain_moves(samples.look_alikes(seed), if is_spent { 2 } else { 3 })
 }
+
+test "so do the moves among copies that differ a little" (seed: u64, is_spent: Bool) {
+  land = samples.arranged(samples.copies(seed, 3, slips: 0.15))
+  expect_plain_moves(land, if is_spent { 2 } else { 3 })
+}
+
+// They're added in pairs, since a loop is only tried with up to half of them inside.
+test "each two copies of a boundary add as many moves as the two before" (seed: u64) {
+  counts = [2, 4, 6].map(count => {
+    start = examples.simplified(examples.cells_of(samples.arranged(samples.copies(seed, count))), 3)
+    examples.lands_in(start).sum(land => outcomes(examples.in_order(land)).size)
+  })
+
+  expect counts[2] - counts[1] == counts[1] - counts[0]
+}
