@@ -1,5 +1,6 @@
 // Finds winning moves on the board as it's drawn, so that they name the player's own dots.
 import ./board { Board, Move }
+import ./branches
 import ./position { Position }
 import ./rules { Capacity }
 import ./solver { Solver }
@@ -39,35 +40,22 @@ fn position_after(board: Board, move: Move) -> Position {
 // region with n of them has n + 1 choices in place of 2^n.
 type Kind = List<List<Size>>
 
-type Shape = untouched(Capacity) | drawn(List<List<u8>>)
+type Look = untouched(Capacity) | drawn(branches.Shape)
 
 // Dead boundaries are left out, since it doesn't matter which side of a curve they're on.
 fn kinds_in(board: Board, region: Size) -> List<Kind> {
   live = board.boundaries(region)
     .filter(places => places.any(place => board.dots[board.places[place].dot].free() > 0))
-  if live.size == 1 { return [live] }
-  live.group_by(places => shape_of(board, places)).values()
-}
+  if live.size < 2 { return live.map(places => List.filled(1, places)) }
 
-// A boundary with curves is known by the strings that the board would have if the rest of its
-// region held only a marker. Those take in the regions behind it too.
-fn shape_of(board: Board, boundary: List<Size>) -> Shape {
-  place = board.places[boundary[0]]
-  if board.dots[place.dot].ends == 0 { return :untouched(board.dots[place.dot].capacity) }
-
-  // No real dot has so many free connections, and the three tell a boundary from its mirror image.
-  var position = Position { free: board.dots.map(dot => Size(dot.free())) }
-  position.free.extend([1 << 32, 2 << 32, 3 << 32])
-  position.add_boundary([board.dots.size, board.dots.size + 1, board.dots.size + 2])
-  position.add_boundary(boundary.map(member => board.places[member].dot))
-  position.end_region()
-  for region in 0..board.region_count {
-    if region != place.region { position.add_region(board, region) }
-  }
-
-  var sums = Sums {}, collector = Collector.new()
-  collector.add(edit sums, position, 0)
-  :drawn(sums.lands(0).map(land => land.list()))
+  position = Position.of_board(board)
+  live
+    .group_by(places => {
+      dot = board.dots[board.places[places[0]].dot]
+      if dot.ends == 0 { return Look.untouched(dot.capacity) }
+      :drawn(branches.shape(position, region, places.map(place => board.places[place].dot)))
+    })
+    .values()
 }
 
 fn each_move(board: Board, region: Size, visit: fn(Move)) {

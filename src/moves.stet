@@ -1,4 +1,5 @@
 // Makes each move of a land, by splicing its boundary lists.
+import ./branches
 import ./position { Position, refill, several }
 import ./rules { Capacity }
 
@@ -29,12 +30,7 @@ pub fn Mover.each_successor(edit self, land: Position, visit: fn(Position)) {
     @next.reset(land.free)
     @next.free.push(@new_dot_free)
     for other in 0..land.region_count() {
-      if other == region { continue }
-      for boundary in land.first_boundary(other)..land.boundary_limit(other) {
-        @next.add_boundary(land.boundary(boundary))
-      }
-
-      @next.end_region()
+      if other != region { @next.add_region(land, other) }
     }
 
     for index in 0..@kinds.size {
@@ -161,7 +157,7 @@ fn restore_connections(edit free: [Size], from: Size, to: Size) {
 fn Mover.find_kinds(edit self, land: Position, region: Int) {
   @kinds.clear()
   for boundary in land.first_boundary(region)..land.boundary_limit(region) {
-    if not @kinds.is_empty() and @are_interchangeable(land, boundary - 1, boundary) {
+    if not @kinds.is_empty() and @are_interchangeable(land, region, boundary - 1, boundary) {
       @kinds[@kinds.size - 1].count += 1
     } else {
       @kinds.push(Kind { first: boundary, count: 1 })
@@ -169,15 +165,18 @@ fn Mover.find_kinds(edit self, land: Position, region: Int) {
   }
 }
 
-// Whether one boundary is the other with its dots' numbers shifted, and neither shares a dot.
-fn Mover.are_interchangeable(self, land: Position, a: Int, b: Int) -> Bool {
+fn Mover.are_interchangeable(self, land: Position, region: Int, a: Int, b: Int) -> Bool {
   first = land.boundary(a)
   second = land.boundary(b)
   if first.size != second.size { return false }
+  if first.any(dot => @homes[dot] == several) or second.any(dot => @homes[dot] == several) {
+    return branches.shape(land, region, first) == branches.shape(land, region, second)
+  }
+
+  // With nothing behind them, one has to be the other with its dots' numbers shifted.
   for at, dot in first {
     twin = second[at]
     if twin - dot != second[0] - first[0] or land.free[dot] != land.free[twin] { return false }
-    if @homes[dot] == several or @homes[twin] == several { return false }
   }
 
   true

@@ -31,7 +31,8 @@ test "equal dots are counted, and not tried one by one" {
 }
 
 test "boundaries that look alike but lead to different regions aren't interchangeable" {
-  expect successors(samples.parse("a.b.c|a|b", "111")).size == 3
+  // There are three joins in the first region, and three curves in the others.
+  expect successors(samples.parse("a.b.c|ad|be", "11112")).size == 6
 }
 
 test "a land's moves lead to the same values as the model's" (seed: u64) {
@@ -49,9 +50,10 @@ test "boundaries that only look alike are each tried" (seed: u64) {
   expect samples.sums_of(successors(land)) == samples.sums_of(expected)
 }
 
-test "each copy of a boundary adds as many moves as the one before" (seed: u64) {
-  counts = [3, 4, 5].map(count => successors(samples.arranged(samples.copies(seed, count))).size)
-  expect counts[2] - counts[1] == counts[1] - counts[0]
+// Trying each subset of the copies would give 16 times as many cuts.
+test "the moves grow only in step with the copies of a boundary" (seed: u64) {
+  counts = [3, 7].map(count => successors(samples.arranged(samples.copies(seed, count))).size)
+  expect counts[1] <= 3 * counts[0]
 }
 
 test "copies that differ a little are each tried" (seed: u64) {

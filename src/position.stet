@@ -32,17 +32,16 @@ fn divides(starts: [Size], total: Int) -> Bool {
 
 pub fn Position.of_board(board: Board) -> Position {
   var position = Position { free: board.dots.map(dot => Size(dot.free())) }
-  for region in 0..board.region_count { position.add_region(board, region) }
-  position
-}
+  for region in 0..board.region_count {
+    for boundary in board.boundaries(region) {
+      for place in boundary { position.places.push(board.places[place].dot) }
+      position.end_boundary()
+    }
 
-pub fn Position.add_region(edit self, board: Board, region: Size) {
-  for boundary in board.boundaries(region) {
-    for place in boundary { @places.push(board.places[place].dot) }
-    @end_boundary()
+    position.end_region()
   }
 
-  @end_region()
+  position
 }
 
 pub fn Position.region_count(self) -> Int { @region_starts.size - 1 }
@@ -71,6 +70,14 @@ pub inline fn Position.end_region(edit self) { @region_starts.push(@boundary_cou
 pub inline fn Position.add_boundary(edit self, dots: [Size]) {
   for dot in dots { @places.push(dot) }
   @end_boundary()
+}
+
+pub fn Position.add_region(edit self, source: Position, region: Int) {
+  for boundary in source.first_boundary(region)..source.boundary_limit(region) {
+    @add_boundary(source.boundary(boundary))
+  }
+
+  @end_region()
 }
 
 // Removes all but the first few regions.

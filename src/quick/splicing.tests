@@ -114,12 +114,12 @@ test "so do the moves among copies that differ a little" (seed: u64, is_spent: B
   expect_plain_moves(land, if is_spent { 2 } else { 3 })
 }
 
-// They're added in pairs, since a loop is only tried with up to half of them inside.
-test "each two copies of a boundary add as many moves as the two before" (seed: u64) {
-  counts = [2, 4, 6].map(count => {
+// Trying each subset of the copies would give 16 times as many cuts.
+test "the moves grow only in step with the copies of a boundary" (seed: u64) {
+  counts = [3, 7].map(count => {
     start = examples.simplified(examples.cells_of(samples.arranged(samples.copies(seed, count))), 3)
     examples.lands_in(start).sum(land => outcomes(examples.in_order(land)).size)
   })
 
-  expect counts[2] - counts[1] == counts[1] - counts[0]
+  expect counts[1] <= 3 * counts[0]
 }
