@@ -3,13 +3,14 @@
 // A boundary's branch is itself and all the regions that lie behind it. Since curves don't cross,
 // no two branches of a region meet. So two that have the same shape could change places, and leave
 // the position as it was.
+import ./canonical { Canonizer }
 import ./position { Position }
-import ./sums { Collector, Sums }
+import ./simplify { Simplifier }
 
-pub type Shape = List<List<u8>>
+pub type Shape = List<u8>
 
-// Returns the strings that the position would have if the rest of the region held only a marker.
-// `boundary` has the dot at each of its places.
+// Returns the canonical string of a branch, as a land in which the rest of the region holds only a
+// marker. `boundary` has the dot at each of its places.
 pub fn shape(position: Position, region: Int, boundary: [Size]) -> Shape {
   // No real dot has so many free connections, and the three tell a boundary from its mirror image.
   var marked = Position { free: position.free }
@@ -21,7 +22,11 @@ pub fn shape(position: Position, region: Int, boundary: [Size]) -> Shape {
     if other != region { marked.add_region(position, other) }
   }
 
-  var sums = Sums {}, collector = Collector.new()
-  collector.add(edit sums, marked, 0)
-  sums.lands(0).map(land => land.list())
+  // The marker's land comes first, and the other branches fall away from it.
+  var simplifier = Simplifier.new(), canonizer = Canonizer.new(), string = List<u8>()
+  simplifier.each_land(marked, land => {
+    if string.is_empty() { canonizer.add_string(land, edit string) }
+  })
+
+  string
 }

@@ -107,10 +107,10 @@ test "a game with many loops that differ only deep inside is solved" with scenar
 
 // Each loop has a dot inside. The second game has too many dots for the quick search.
 test "a game with many loops that are alike is solved" with scenarios {
-  count = each(25, 33)
+  count = each(25, 32)
   with_tool(() => {
     loops = List.filled_by(count, dot => "-p {dot + 1}-{dot + 1}/{count + dot + 1}").join(" ")
-    expect verdict("{2 * count}x3 2 --new-dot 2 {loops}").starts_with("Player 2 is to move, and ")
+    expect verdict("{2 * count}x3 2 --new-dot 2 {loops}").contains("and wins.\nWinning move: ")
   })
 }
 

@@ -70,3 +70,17 @@ pub fn of_land(land: Position) -> List<Cell> {
 
   cells
 }
+
+// This is only for telling lands apart, since a pendant gets more free connections than any other
+// dot, in place of its dead end.
+pub fn to_position(land: [Cell]) -> Position {
+  var position = Position { free: List.filled(64, 0) }
+  for cell in land {
+    position.places.push(dot_of(cell))
+    position.free[dot_of(cell)] = kind_of(cell & ~shared)
+    if cell & ends_boundary != 0 { position.end_boundary() }
+    if cell & ends_region != 0 { position.end_region() }
+  }
+
+  position
+}

@@ -1,4 +1,5 @@
 // Makes each move of a land that's held in cells. It's the quick version of ../moves.stet.
+import /src/branches
 import /src/rules { Capacity }
 import ./cells { Cell, Dot, Dots, dot_of, each_bit, ends_boundary, only }
 import ./draft { Draft, Outcome, Region }
@@ -45,7 +46,7 @@ pub fn Splicer.each_outcome<E>(edit self, land: [Cell], visit: fn(Outcome) fails
 
   for index in 0..@draft.region_count {
     region = @draft.regions[index]
-    @find_runs(land, region)
+    @find_runs(land, index)
     for a in 0..@run_count {
       @each_cut(land, index, a, visit)
       for b in a..@run_count { @each_join(land, index, a, b, visit) }
@@ -62,11 +63,13 @@ simd fn Splicer.report<E>(edit self, visit: fn(Outcome) fails E) {
 
 // Only neighbors are compared. An arranged land has its interchangeable boundaries side by side,
 // with their dots numbered alike.
-fn Splicer.find_runs(edit self, land: [Cell], region: Region) {
+fn Splicer.find_runs(edit self, land: [Cell], index: Int) {
+  region = @draft.regions[index]
   var start = region.start, count = 0, previous = land[..0]
   while start < region.end {
     boundary = land[start..cells.boundary_end(land, start)]
-    if are_interchangeable(previous, boundary) {
+    if are_interchangeable(previous, boundary)
+        or @have_same_shape(land, index, previous, boundary) {
       @runs[count - 1].count += 1
     } else {
       @runs[count] = Run { start, size: boundary.size, count: 1 }
@@ -90,6 +93,27 @@ inline fn are_interchangeable(a: [Cell], b: [Cell]) -> Bool {
 
   true
 }
+
+// With fewer boundaries that share a dot, it's quicker to try them all than to look behind them.
+const many_shared = 6
+
+// Whether two boundaries that share dots are alike, along with the regions behind them.
+fn Splicer.have_same_shape(self, land: [Cell], region: Int, a: [Cell], b: [Cell]) -> Bool {
+  if a.size != b.size or not is_shared(a) or not is_shared(b) { return false }
+
+  var count = 0, start = @draft.regions[region].start
+  while start < @draft.regions[region].end {
+    end = cells.boundary_end(land, start)
+    (count, start) = (count + Int(is_shared(land[start..end])), end)
+  }
+
+  if count < many_shared { return false }
+  position = cells.to_position(land)
+  branches.shape(position, region, a.map(cell => Size(dot_of(cell))))
+    == branches.shape(position, region, b.map(cell => Size(dot_of(cell))))
+}
+
+inline fn is_shared(boundary: [Cell]) -> Bool { boundary.any(cell => cell & cells.shared != 0) }
 
 // Takes the last boundary out of a run, and returns its start. Add 1 to the count to put it back.
 inline fn Run.take_last(edit self) -> Size {
