@@ -7,6 +7,10 @@ import ./canonical { Canonizer }
 import ./position { Position }
 import ./simplify { Simplifier }
 
+// Where fewer of a region's boundaries share a dot, a search is quicker if it tries them all than
+// if it looks behind them.
+pub const many_shared = 6
+
 pub type Shape = List<u8>
 
 // Returns the canonical string of a branch, as a land in which the rest of the region holds only a

@@ -169,8 +169,14 @@ fn Mover.are_interchangeable(self, land: Position, region: Int, a: Int, b: Int) 
   first = land.boundary(a)
   second = land.boundary(b)
   if first.size != second.size { return false }
-  if first.any(dot => @homes[dot] == several) or second.any(dot => @homes[dot] == several) {
-    return branches.shape(land, region, first) == branches.shape(land, region, second)
+  if @is_shared(first) or @is_shared(second) {
+    var count = 0
+    for boundary in land.first_boundary(region)..land.boundary_limit(region) {
+      count += Int(@is_shared(land.boundary(boundary)))
+    }
+
+    return count >= branches.many_shared
+      and branches.shape(land, region, first) == branches.shape(land, region, second)
   }
 
   // With nothing behind them, one has to be the other with its dots' numbers shifted.
@@ -181,3 +187,5 @@ fn Mover.are_interchangeable(self, land: Position, region: Int, a: Int, b: Int) 
 
   true
 }
+
+fn Mover.is_shared(self, boundary: [Size]) -> Bool { boundary.any(dot => @homes[dot] == several) }

@@ -57,7 +57,7 @@ test "the moves grow only in step with the copies of a boundary" (seed: u64) {
 }
 
 test "copies that differ a little are each tried" (seed: u64) {
-  land = samples.arranged(samples.copies(seed, 3, slips: 0.15))
+  land = samples.arranged(samples.copies(seed, branches.many_shared, slips: 0.1))
   expected = samples.to_game(land, 3).successors().map(samples.of_game)
   expect samples.sums_of(successors(land)) == samples.sums_of(expected)
 }

@@ -94,9 +94,6 @@ inline fn are_interchangeable(a: [Cell], b: [Cell]) -> Bool {
   true
 }
 
-// With fewer boundaries that share a dot, it's quicker to try them all than to look behind them.
-const many_shared = 6
-
 // Whether two boundaries that share dots are alike, along with the regions behind them.
 fn Splicer.have_same_shape(self, land: [Cell], region: Int, a: [Cell], b: [Cell]) -> Bool {
   if a.size != b.size or not is_shared(a) or not is_shared(b) { return false }
@@ -107,7 +104,7 @@ fn Splicer.have_same_shape(self, land: [Cell], region: Int, a: [Cell], b: [Cell]
     (count, start) = (count + Int(is_shared(land[start..end])), end)
   }
 
-  if count < many_shared { return false }
+  if count < branches.many_shared { return false }
   position = cells.to_position(land)
   branches.shape(position, region, a.map(cell => Size(dot_of(cell))))
     == branches.shape(position, region, b.map(cell => Size(dot_of(cell))))

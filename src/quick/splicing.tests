@@ -110,7 +110,7 @@ test "so do the moves among boundaries that look alike" (seed: u64, is_spent: Bo
 }
 
 test "so do the moves among copies that differ a little" (seed: u64, is_spent: Bool) {
-  land = samples.arranged(samples.copies(seed, many_shared, slips: 0.1))
+  land = samples.arranged(samples.copies(seed, branches.many_shared, slips: 0.1))
   expect_plain_moves(land, if is_spent { 2 } else { 3 })
 }
 
