@@ -112,8 +112,12 @@ pub fn Collector.start(edit self, edit sums: Sums) {
 
 // Adds a position beside a heap, unless that's the same as an earlier sum. Returns whether it did.
 pub fn Collector.add(edit self, edit sums: Sums, position: Position, heap: Size) -> ignorable Bool {
-  // A position is never dropped for its hash alone.
+  // A position is never dropped for its hash alone. All its lands are compared with a listed sum's.
+  spec start_of_lands = old sums.parts.size
   claim result or Sums.are_equal returned true
+  claim before Sums.are_equal(held, listed, added) {
+    held.list.has(listed) and added == Sum { first: start_of_lands, limit: held.parts.size, heap }
+  }
 
   first = sums.parts.size
   strings_size = sums.strings.size

@@ -33,3 +33,13 @@ test "sums with other lands or another heap are told apart" {
   expect sums.are_equal(first, first)
   expect not sums.are_equal(first, each(sums.list[1], sums.list[2], Sum { ..first, heap: 1 }))
 }
+
+test "a position that hashes like an earlier one is kept" {
+  position = samples.parse("abc", "222")
+  var collector = Collector.new(), sums = Sums {}
+  collector.add(edit sums, position, 0)
+
+  // The collector isn't started again, so that hash now leads to another sum.
+  sums = collected(["ab"])
+  expect collector.add(edit sums, position, 0) and sums.list.size == 2
+}
