@@ -25,3 +25,11 @@ test "it grows as it's used" {
 
   expect recent.slot_count() == 128
 }
+
+test "a string isn't taken for one that begins with it" {
+  var recent = Recent.new(), rival = 0
+  while recent.slot_of("a{rival}") != recent.slot_of("a") { rival += 1 }
+  (kept, other) = each(("a", "a{rival}"), ("a{rival}", "a"))
+  recent.put(kept, "first")
+  expect recent.get(other) is none
+}

@@ -123,3 +123,8 @@ test "the moves grow only in step with the copies of a boundary" (seed: u64) {
 
   expect counts[1] <= 3 * counts[0]
 }
+
+test "a branch with a pendant isn't taken for one with a plain dot there" {
+  land = samples.parse("a.b.c.d.e.f.g|ahi|bjk|clm|dno|epq|frs|it|ku|mv", "1111112313131313131111")
+  expect_plain_moves(land, 3)
+}
