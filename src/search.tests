@@ -30,7 +30,9 @@ test "a value is the least that none of the model's moves leads to" (seed: u64, 
   expect solver.value(samples.of_game(game)) == model.least_missing(values)
 }
 
+// With no room for a record, one of these games can take 30 million visits.
 test "a table that forgets gives the same value" (seed: u64) {
+  set_time_limit(10m)
   game = samples.random_game(seed, max_free: 10)
   var solver = Solver.new(Capacity(game.new_dot), roomy)
   var forgetful = Solver.new(Capacity(game.new_dot), each(64, 512))
