@@ -27,6 +27,22 @@ test "a game is solved from its start" with scenarios {
   })
 }
 
+// This and the one above are README.md's examples.
+test "a game is followed from the moves so far" with scenarios {
+  with_tool(() => {
+    expect run_command("3x3 --play 1-1/2 --play 2-2").stdout == """
+      Region 1: (1.1 4.2) (3)
+      Region 2: (2.1 5.2) (4.1 1.2)
+      Region 3: (5.1 2.2)
+      Free connections: 1=1 2=1 3=3 4=1 5=1
+      Packed: 96762625ed4a
+      Player 1 is to move, and wins.
+      Winning move: 2.1-4.1
+
+      """
+  })
+}
+
 test "the board is shown after the moves that were given" with scenarios {
   with_tool(() => {
     expect run_command("2x3 4 -p 1-2 -p 1-2/3").stdout == """
