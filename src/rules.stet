@@ -3,6 +3,9 @@
 // The most curve ends that a dot can have.
 pub type Capacity = u32
 
+// Whoever draws the last curve wins in normal play, and loses in misère play.
+pub type Ending = normal | misere
+
 // Some starting dots of one capacity.
 pub data Group { count: u32, capacity: Capacity }
 

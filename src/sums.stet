@@ -2,6 +2,7 @@
 import ./canonical { Canonizer }
 import ./hashing { hash_bytes }
 import ./position { Position, refill }
+import ./rules { Ending }
 import ./simplify { Simplifier }
 import ./values { Values, xor_into_heap, xor_of }
 
@@ -93,14 +94,15 @@ pub fn Sums.replace_with_value(edit self, index: Int, part: Int, value: Size) {
 
 // Fills one Sums at a time. `by_hash` finds the sum that a new position might repeat.
 pub type Collector {
+  ending: Ending,
   simplifier: Simplifier,
   canonizer: Canonizer,
   by_hash: Map<u64, Size>,
   is_counted: List<Bool> = [],
 }
 
-pub fn Collector.new() -> Collector {
-  Collector { simplifier: Simplifier.new(), canonizer: Canonizer.new(), by_hash: Map() }
+pub fn Collector.new(ending: Ending = :normal) -> Collector {
+  Collector { ending, simplifier: Simplifier.new(), canonizer: Canonizer.new(), by_hash: Map() }
 }
 
 pub fn Collector.start(edit self, edit sums: Sums) {
@@ -132,7 +134,7 @@ pub fn Collector.add(edit self, edit sums: Sums, position: Position, heap: Size)
     })
   })
 
-  sums.sort_and_cancel(first)
+  sums.sort_and_cancel(first, @ending)
   var hash = u64(heap)
   for part in sums.parts[first..] { hash +%= hash_bytes(sums.string(part)) }
 
@@ -148,11 +150,15 @@ pub fn Collector.add(edit self, edit sums: Sums, position: Position, heap: Size)
   true
 }
 
-// Sorts the parts from `first` on. Two equal lands cancel out, since a value XORed with itself
-// is 0.
-fn Sums.sort_and_cancel(edit self, first: Size) {
+// Sorts the parts from `first` on. In normal play two equal lands cancel out, since a value XORed
+// with itself is 0.
+fn Sums.sort_and_cancel(edit self, first: Size, ending: Ending) {
+  // In misère play, every land stays.
+  claim if ending == :misere { is_permutation(@parts, old @parts) }
+
   if @parts.size - first < 2 { return }
   @parts[first..].sort_by(part => (part.breadth, @strings[part.start..part.end]))
+  if ending == :misere { return }
   var kept = first
   for at in first..@parts.size {
     if kept > first and @string(@parts[kept - 1]) == @string(@parts[at]) {

@@ -1,8 +1,8 @@
 import ./samples
 
 // Every dot has two free connections.
-fn collected(shapes: [Str], heap: Size = 0) -> Sums {
-  var collector = Collector.new(), sums = Sums {}
+fn collected(shapes: [Str], heap: Size = 0, ending: Ending = :normal) -> Sums {
+  var collector = Collector.new(ending), sums = Sums {}
   for shape in shapes {
     collector.add(edit sums, samples.parse(shape, "22222222"), heap)
   }
@@ -18,6 +18,13 @@ test "equal lands cancel in pairs" {
   expect collected(["ab|c|de"]).lands(0) == collected(["a"]).lands(0)
   expect collected(["a|b|c"]).lands(0) == collected(["a"]).lands(0)
   expect collected(["a|b"]).lands(0).is_empty()
+}
+
+test "equal lands all stay in misère play, in the same order" {
+  [single, double] = collected(["a|bc"]).lands(0).map(land => land.list()) else panic("two lands")
+  sums = collected(["ab|c|de", "a", "a|bc|de"], ending: :misere)
+  expect sums.list.size == 2
+  expect sums.lands(0).map(land => land.list()) == [single, double, double]
 }
 
 test "a land's value is XORed into the heap, and the other lands stay in order" {
