@@ -87,18 +87,25 @@ pub fn least_rotation(cycle: List<Int>) -> List<Int> {
   List.filled_by(cycle.size, at => cycle[at..].list() + cycle[..at].list()).sorted()[0]
 }
 
-// Returns the Sprague-Grundy value: the least number that isn't the value after some move.
-pub fn Game.value(self) -> Int {
+// Returns the Sprague-Grundy value, or the misère value.
+pub fn Game.value(self, is_misere: Bool = false) -> Int {
   var known = Map<Game, Int>()
-  @value_given(edit known)
+  @value_given(edit known, is_misere)
 }
 
-fn Game.value_given(self, edit known: Map<Game, Int>) -> Int {
+fn Game.value_given(self, edit known: Map<Game, Int>, is_misere: Bool) -> Int {
   key = @in_order()
   if known.get(key) is some(value) { return value }
-  value = least_missing(@successors().map(next => next.value_given(edit known)))
+  value =
+    value_before(@successors().map(next => next.value_given(edit known, is_misere)), is_misere)
   known[key] = value
   value
+}
+
+// A value is the least number that isn't the value after some move. But the misère value is 1 if no
+// move is left.
+pub fn value_before(values: [Int], is_misere: Bool) -> Int {
+  if is_misere and values.is_empty() { 1 } else { least_missing(values) }
 }
 
 pub fn least_missing(values: [Int]) -> Int {
@@ -109,16 +116,18 @@ pub fn least_missing(values: [Int]) -> Int {
 
 // Returns the value of every position that can come of this game. To get further than `value` can,
 // it leaves out dead dots and regions with no move, but it simplifies in no other way.
-pub fn Game.all_values(self) -> Map<Game, Int> {
+pub fn Game.all_values(self, is_misere: Bool = false) -> Map<Game, Int> {
   var known = Map<Game, Int>()
-  _ = @without_dead().live_value(edit known)
+  _ = @live_value(edit known, is_misere)
   known
 }
 
-fn Game.live_value(self, edit known: Map<Game, Int>) -> Int {
-  if known.get(self) is some(value) { return value }
-  value = least_missing(@successors().map(next => next.without_dead().live_value(edit known)))
-  known[self] = value
+pub fn Game.live_value(self, edit known: Map<Game, Int>, is_misere: Bool) -> Int {
+  live = @without_dead()
+  if known.get(live) is some(value) { return value }
+  values = live.successors().map(next => next.live_value(edit known, is_misere))
+  value = value_before(values, is_misere)
+  known[live] = value
   value
 }
 
