@@ -2,13 +2,14 @@
 //
 // The search always works on the option that looks cheapest to prove lost, and backs out when
 // another comes to look cheaper. The path is kept in a list, so a long game can't overflow the
-// stack.
+// stack. In misère play, each land here is a whole position (misere.stet).
 import ./costs { no_limits }
+import ./misere
 import ./moves { Mover }
 import ./node { Node, is_answer }
 import ./packing
 import ./position { Position }
-import ./rules { Capacity }
+import ./rules { Capacity, Ending }
 import ./sums { Collector, Sums }
 import ./table { Limit, Table }
 import ./values { Values }
@@ -27,6 +28,8 @@ spec fn Premise.holds(self, values: Values) -> Bool {
 pub type Solver {
   pub readonly table: Table,
   pub readonly visits: Size = 0,
+  new_dot: Capacity,
+  ending: Ending,
   mover: Mover,
   collector: Collector,
   path: List<Step>,
@@ -58,13 +61,15 @@ spec fn has_same_values(a: Sums, b: Sums, values: Values) -> Bool {
     and every i in 0..a.list.size { a.value(i, values) == b.value(i, values) }
 }
 
-pub fn Solver.new(new_dot: Capacity, table_limit: Limit) -> Solver {
+pub fn Solver.new(new_dot: Capacity, table_limit: Limit, ending: Ending = :normal) -> Solver {
   claim every values: Values { result.table.agrees_with(values) }
 
   Solver {
     table: Table.new(table_limit),
+    new_dot,
+    ending,
     mover: Mover.new(new_dot),
-    collector: Collector.new(),
+    collector: Collector.new(ending),
     path: [Step { node: Node.new() }],
   }
 }
@@ -77,7 +82,7 @@ pub fn Solver.is_lost(edit self, position: Position, heap: Size = 0) -> Bool {
   @find_lost(sums) is not none
 }
 
-// Returns a position's Sprague-Grundy value.
+// Returns a position's Sprague-Grundy value, or its misère value.
 pub fn Solver.value(edit self, position: Position) -> Size {
   var heap = 0
   while not @is_lost(position, heap) { heap += 1 }
@@ -86,16 +91,19 @@ pub fn Solver.value(edit self, position: Position) -> Size {
 
 // Returns the index of a sum that the player to move loses, or none if they're all won.
 pub fn Solver.find_lost(edit self, take sums: Sums) -> Size? {
+  spec asked = if old @ending == :misere { misere.joined(old sums, old @new_dot) } else { old sums }
+
   // The answer is right, whatever the table forgot.
   claim every values: Values {
     if @accepts(values) {
       (old self).accepts(values)
-        and if (old self).table.agrees_with(values) and sums.is_in_order() {
-          @table.agrees_with(values) and is_answer(result, sums, values)
+        and if (old self).table.agrees_with(values) and asked.is_in_order() {
+          @table.agrees_with(values) and is_answer(result, asked, values)
         }
     }
   }
 
+  if @ending == :misere { sums = misere.joined(sums, @new_dot) }
   spec start = sums
   @path[0].node.options = sums
   @path[0].node.begin(@table)
@@ -164,6 +172,7 @@ fn Solver.enter(edit self, depth: Size) {
     packing.unpack(node.land),
     node.heap,
   )
+  if @ending == :misere { node.options = misere.joined(node.options, @new_dot) }
   @premises =
     proof_only(@premises + [Premise { land: node.land, heap: node.heap, options: node.options }])
   node.begin(@table)

@@ -1,25 +1,36 @@
 // Finds who wins a position. The quick search does that unless it meets a land that's too large for
-// it. Then the plain search, which has no limits, starts again and takes all later questions.
+// it. Then the plain search, which has no limits, starts again and takes all later questions. It
+// also takes all of misère play, since the quick search XORs lands' values.
 import ./packing
 import ./position { Position }
 import ./quick/cells { TooLarge }
 import ./quick/team { Team }
 import ./quick/worker { Start }
-import ./rules { Capacity }
+import ./rules { Capacity, Ending }
 import ./search
 import ./sums { Collector, Sums }
 import ./table { Limit }
 
 type Engine = quick(Team) | plain(Box<search.Solver>)
 
-pub type Solver { new_dot: Capacity, table_limit: Limit, engine: Engine, collector: Collector }
-  claim if @engine is :quick(team) { team.is_sound() }
+pub type Solver {
+  pub readonly ending: Ending,
+  new_dot: Capacity,
+  table_limit: Limit,
+  engine: Engine,
+  collector: Collector,
+}
+  claim if @engine is :quick(team) { team.is_sound() and @ending == :normal }
 
 pub data Stats { visits: Size, records: Size, bytes: Size }
 
-pub fn Solver.new(new_dot: Capacity, table_limit: Limit) -> Solver {
-  engine = Engine.quick(Team.new(new_dot, table_limit))
-  Solver { new_dot, table_limit, engine, collector: Collector.new() }
+pub fn Solver.new(new_dot: Capacity, table_limit: Limit, ending: Ending = :normal) -> Solver {
+  engine: Engine = match ending {
+    :normal => :quick(Team.new(new_dot, table_limit))
+    :misere => :plain(Box.of(search.Solver.new(new_dot, table_limit, ending)))
+  }
+
+  Solver { ending, new_dot, table_limit, engine, collector: Collector.new(ending) }
 }
 
 // Whether the player to move loses a position that has a Nim heap beside it.
@@ -30,7 +41,7 @@ pub fn Solver.is_lost(edit self, position: Position, heap: Size = 0) -> Bool {
   @find_lost(sums) is not none
 }
 
-// Returns a position's Sprague-Grundy value.
+// Returns a position's Sprague-Grundy value, or its misère value.
 pub fn Solver.value(edit self, position: Position) -> Size {
   var heap = 0
   while not @is_lost(position, heap) { heap += 1 }

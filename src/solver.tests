@@ -152,3 +152,55 @@ test "every position of these games has the model's value, in both searches" {
     expect solver.value(position) == value and plain.value(position) == value
   }
 }
+
+test "the published winners of misère Sprouts" {
+  var solver = Solver.new(3, roomy, :misere)
+  expect [1, 2, 3, 4, 5, 6, 7].filter(count => not solver.is_lost(start_of(count, 3))) == [1, 5, 6]
+}
+
+// Sibert and Conway, "Mathematical Kayles" (1992). These rows split into many lands.
+test "a row of dots with dead ends has the published winner of misère Kayles" {
+  var solver = Solver.new(each(2, 3), roomy, :misere)
+  counts = List.filled_by(24, count => count)
+  expect counts.filter(count => solver.is_lost(row_of(count, 1))) == [1, 4, 9, 12, 20]
+}
+
+test "the solver finds the model's misère value" (seed: u64) {
+  game = samples.random_game(seed, max_free: 6)
+  var solver = Solver.new(Capacity(game.new_dot), roomy, :misere)
+  expect solver.value(samples.of_game(game)) == game.value(is_misere: true)
+}
+
+test "a misère value follows from those that the model's moves lead to" (seed: u64, max_free: u8) {
+  game = samples.random_game(seed, max_free: 7 + Int(max_free) % 6)
+  var solver = Solver.new(Capacity(game.new_dot), roomy, :misere)
+  values = game.successors().map(next => solver.value(samples.of_game(next)))
+  expect solver.value(samples.of_game(game)) == model.value_before(values, is_misere: true)
+}
+
+test "a table that forgets gives the same misère value" (seed: u64) {
+  set_time_limit(120s)
+  game = samples.random_game(seed, max_free: 8)
+  limit = each(64, 512)
+  var solver = Solver.new(Capacity(game.new_dot), roomy, :misere)
+  var forgetful = Solver.new(Capacity(game.new_dot), limit, :misere)
+  expect forgetful.value(samples.of_game(game)) == solver.value(samples.of_game(game))
+  expect forgetful.stats().bytes <= limit
+}
+
+test "misère play has no limit on dots or their capacities" {
+  size = each(0, 1, 2, 3, 4, 64, 66)
+  var solver = Solver.new(2, roomy, :misere)
+  expect solver.is_lost(start_of(size, 1)) == (size / 2 % 2 == 1)
+  expect solver.is_lost(start_of(1, size)) == (size / 2 % 2 == 1)
+}
+
+test "every position of these games has the model's misère value" {
+  set_time_limit(120s)
+  (dots, new_dot) = each(("1333", 3), ("55", 3), ("22222", 3), ("9", 3), ("3333", 2))
+  start = model.start(dots.bytes.map(digit => Int(digit - '0')), new_dot)
+  var solver = Solver.new(Capacity(new_dot), roomy, :misere)
+  for game, value in start.all_values(is_misere: true) {
+    expect solver.value(samples.of_game(game)) == value
+  }
+}
