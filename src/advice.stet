@@ -2,25 +2,25 @@
 import ./board { Board, Move }
 import ./branches
 import ./position { Position }
-import ./rules { Capacity }
+import ./rules { Capacity, Ending }
 import ./solver { Solver }
 import ./sums { Collector, Sums }
 
 // Returns a move that leaves the other player lost, if there is one.
 pub fn winning_move(board: Board, edit solver: Solver) -> Move? {
-  (moves, sums) = distinct_moves(board)
+  (moves, sums) = distinct_moves(board, solver.ending)
   moves[try solver.find_lost(sums)]
 }
 
 // Returns all the winning moves, but only one of any that lead to the same simplified position.
 pub fn winning_moves(board: Board, edit solver: Solver) -> List<Move> {
-  (moves, _) = distinct_moves(board)
+  (moves, _) = distinct_moves(board, solver.ending)
   moves.filter(move => solver.is_lost(position_after(board, move)))
 }
 
 // Returns a move for each simplified position that the board leads to, and those positions.
-fn distinct_moves(board: Board) -> (List<Move>, Sums) {
-  var moves = List<Move>(), sums = Sums {}, collector = Collector.new()
+fn distinct_moves(board: Board, ending: Ending = :normal) -> (List<Move>, Sums) {
+  var moves = List<Move>(), sums = Sums {}, collector = Collector.new(ending)
   for region in 0..board.region_count {
     each_move(board, region, move => {
       if collector.add(edit sums, position_after(board, move), 0) { moves.push(move) }

@@ -139,3 +139,33 @@ test "a boundary isn't taken for its mirror image" {
   expect kinds_in(board, 0).map(kind => kind.size) == [2, 1]
   expect_model_moves(board)
 }
+
+test "in misère play, the winning moves are the model's, one for each sum of lands" (seed: u64) {
+  board = random_board(seed, 7)
+  var solver = Solver.new(board.new_dot, 1 << 20, :misere), known = Map<Game, Int>()
+  lost = game_of(Position.of_board(board), board)
+    .successors()
+    .filter(next => next.live_value(edit known, is_misere: true) == 0)
+  expected = samples.sums_of(lost.map(samples.of_game), :misere)
+
+  moves = winning_moves(board, edit solver)
+  expect samples.sums_of(moves.map(move => position_after(board, move)), :misere) == expected
+  expect moves.size == expected.size
+  one = winning_move(board, edit solver)
+  expect if one is some(move) { moves.has(move) } else { moves.is_empty() }
+}
+
+test "in misère play, whoever follows the advice never draws the last curve" (seed: u64) {
+  var rng = random.new(seed), board = random_board(seed, 12)
+  var solver = Solver.new(board.new_dot, 1 << 20, :misere)
+  var is_winners_turn = not solver.is_lost(Position.of_board(board))
+  while not game_of(Position.of_board(board), board).successors().is_empty() {
+    advised = winning_move(board, edit solver)
+    expect (advised is not none) == is_winners_turn
+    moves = distinct_moves(board, :misere).0
+    board.play(advised else rng.choice(moves) else panic("there's a move"))
+    is_winners_turn = not is_winners_turn
+  }
+
+  expect is_winners_turn
+}

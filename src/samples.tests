@@ -3,6 +3,7 @@ import random
 import ./model { Game }
 import ./packing
 import ./position { Position }
+import ./rules { Ending }
 import ./simplify { Simplifier }
 import ./sums { Collector, Sums }
 
@@ -142,8 +143,8 @@ pub fn arranged(land: Position) -> Position {
 }
 
 // Returns the different simplified positions among these, each as its lands' canonical strings.
-pub fn sums_of(positions: [Position]) -> Set<List<List<u8>>> {
-  var sums = Sums {}, collector = Collector.new()
+pub fn sums_of(positions: [Position], ending: Ending = :normal) -> Set<List<List<u8>>> {
+  var sums = Sums {}, collector = Collector.new(ending)
   for position in positions { collector.add(edit sums, position, 0) }
   Set.of(List.filled_by(sums.list.size, index => sums.lands(index).map(land => land.list())))
 }
