@@ -6,7 +6,7 @@ import ./board { Board, Illegal }
 import ./notation
 import ./position { Position }
 import ./report
-import ./rules { Capacity, Group, Rules }
+import ./rules { Capacity, Ending, Group, Rules }
 import ./solver { Solver }
 
 // Solves a game of dots and curves. Each DOTS is a capacity, such as 4, or a count and a capacity,
@@ -14,9 +14,10 @@ import ./solver { Solver }
 data Options {
   dots: Operands,
   new_dot: Capacity = 3,  // the capacity of the dot that's added on each curve
+  misere: Bool,           // whoever draws the last curve loses
   play: List<Text>,       // make this move first, such as 1-2 or 1-1/2,3
   all: Bool,              // list every different winning move, which takes much longer
-  value: Bool,            // give the Sprague-Grundy value
+  value: Bool,            // give the Sprague-Grundy value, or the misere value
   table: Mebibytes = 64,  // the most memory for the position table, in MiB
   stats: Bool,            // say how much was searched, and how large the table is
 }
@@ -61,15 +62,17 @@ fn show(line: Str) { io.write_stdout("{line}\n") }
 
 fn run(options: Options) {
   board = read_board(options)
+  ending: Ending = if options.misere { :misere } else { :normal }
   show(notation.board_text(board))
-  show(report.packed_line(board))
+  show(report.packed_line(board, ending))
+  if options.misere { show("The last curve loses.") }
 
-  var solver = Solver.new(board.new_dot, options.table << 20)
+  var solver = Solver.new(board.new_dot, options.table << 20, ending)
   position = Position.of_board(board)
   is_lost = solver.is_lost(position)
   show(report.winner_line(options.play.size, is_lost))
   if not is_lost { show(report.moves_line(board, edit solver, options.all)) }
-  if options.value { show("Sprague-Grundy value: {solver.value(position)}") }
+  if options.value { show(report.value_line(solver.value(position), ending)) }
   if options.stats { show(report.stats_line(solver)) }
 }
 

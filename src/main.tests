@@ -7,11 +7,15 @@ fn refusal(message: Str) -> CommandResult {
   CommandResult { exit_code: 2, stderr: "curves: {message}\n" }
 }
 
-// Returns what's printed after the board and its string.
-fn verdict(arguments: Str) -> Text {
+fn output(arguments: Str) -> Text {
   result = run_command(arguments)
   expect result.exit_code == 0 and result.stderr == ""
-  result.stdout.lines().split_where(line => line.starts_with("Packed:"))[1].join("\n")
+  result.stdout
+}
+
+// Returns what's printed after the board and its string.
+fn verdict(arguments: Str) -> Text {
+  output(arguments).lines().split_where(line => line.starts_with("Packed:"))[1].join("\n")
 }
 
 test "a game is solved from its start" with scenarios {
@@ -151,5 +155,147 @@ test "bad starting rules are refused" with scenarios {
       == refusal("3x: write dots as CAPACITY or COUNTxCAPACITY, with whole numbers below 2^32")
     expect run_command("").exit_code == 2
     expect run_command("3 --table 0").exit_code == 2
+  })
+}
+
+test "a misère game is solved from its start" with scenarios {
+  with_tool(() => {
+    expect output("3x3 --misere --value") == """
+      Region 1: (1) (2) (3)
+      Free connections: 1=3 2=3 3=3
+      Packed: dd5a03
+      The last curve loses.
+      Player 1 is to move, and player 2 wins.
+      Misere value: 0
+
+      """
+
+    expect output("6x3 --misere --all") == """
+      Region 1: (1) (2) (3) (4) (5) (6)
+      Free connections: 1=3 2=3 3=3 4=3 5=3 6=3
+      Packed: 696badb506
+      The last curve loses.
+      Player 1 is to move, and wins.
+      Winning moves: 1-1 1-1/2 1-1/2,3
+
+      """
+  })
+}
+
+test "a misère game can have any capacities" with scenarios {
+  with_tool(() => {
+    expect output("2x4 -p 1-1 --misere") == """
+      Region 1: (1.1 3.2) (2)
+      Region 2: (3.1 1.2)
+      Free connections: 1=2 2=4 3=1
+      Packed: aaa99412
+      The last curve loses.
+      Player 2 is to move, and wins.
+      Winning move: 1.1-1.1
+
+      """
+
+    expect output("2x4 2 --new-dot 2 --misere --all --value") == """
+      Region 1: (1) (2) (3)
+      Free connections: 1=4 2=4 3=2
+      Packed: 9d4814
+      The last curve loses.
+      Player 1 is to move, and player 2 wins.
+      Misere value: 0
+
+      """
+  })
+}
+
+test "in misère play, equal lands are each listed" with scenarios {
+  with_tool(() => {
+    expect output("2x4 3 -p 3-3/2 -p 2-4.1 -p 1-3.1 --misere --all --value") == """
+      Region 1: (1 6.1 3.3 4.2 3.1 6.2)
+      Region 2: (2 5.1 4.3 3.2 4.1 5.2)
+      Free connections: 1=3 2=3 3=0 4=0 5=1 6=1
+      Packed: 2b03 + 2b03
+      The last curve loses.
+      Player 2 is to move, and wins.
+      Winning moves: 1-6.1
+      Misere value: 1
+
+      """
+  })
+}
+
+test "a misère position of several lands is solved as a whole" with scenarios {
+  with_tool(() => {
+    game = "3x3 2x2 -p 1-1/2,3 -p 4-4/5 -p 5-7.1"
+    expect output("{game} --misere --value --table 1") == """
+      Region 1: (1.1 6.2) (4.1 7.2)
+      Region 2: (2) (3) (6.1 1.2)
+      Region 3: (5 8.1 7.3 4.2 7.1 8.2)
+      Free connections: 1=1 2=3 3=3 4=0 5=1 6=1 7=0 8=1
+      Packed: ab00 + b276965502
+      The last curve loses.
+      Player 2 is to move, and player 1 wins.
+      Misere value: 0
+
+      """
+
+    longer = "3x3 2x2 -p 3-3/1 -p 5-5/4 -p 1-3.2 -p 2-7.2 -p 2-9.1/6 -p 1-1"
+    expect output("{longer} --misere --all") == """
+      Region 1: (9.1 10.2 2.2)
+      Region 2: (1.1 11.2 1.2 8.1 3.3 6.1 3.2 8.2)
+      Region 3: (4) (7.1 5.2)
+      Region 4: (2.1 10.1 9.3 7.3 5.1 7.2 9.2) (3.1 6.2)
+      Region 5: (11.1 1.3)
+      Free connections: 1=0 2=1 3=0 4=2 5=0 6=1 7=0 8=1 9=0 10=1 11=1
+      Packed: 17 + aedd71ba02
+      The last curve loses.
+      Player 1 is to move, and wins.
+      Winning moves: 10.2-2.2 11.2-8.1 11.2-6.1 8.1-6.1 4-4 2.1-6.2 2.1-10.1
+
+      """
+  })
+}
+
+test "in misère play, a player with no move has won" with scenarios {
+  with_tool(() => {
+    expect output("3 -p 1-1 -p 1.1-2.2 --misere --all --value") == """
+      Region 1: (2.2 3.2 1.3)
+      Region 2: (2.1 1.2)
+      Region 3: (1.1 3.1 2.3)
+      Free connections: 1=0 2=0 3=1
+      Packed: nothing
+      The last curve loses.
+      Player 1 is to move, and wins.
+      No move is left.
+      Misere value: 1
+
+      """
+  })
+}
+
+test "a misère game with no first move is won" with scenarios {
+  with_tool(() => {
+    for game in ["0x3", "0", "1 --all", "5x0 1"] {
+      expect verdict("{game} --misere")
+        == "The last curve loses.\nPlayer 1 is to move, and wins.\nNo move is left."
+    }
+  })
+}
+
+// Each side of the loop has one move, so normal play calls this position nothing.
+test "in misère play, two equal lands still have a move" with scenarios {
+  with_tool(() => {
+    game = "3x2 --new-dot 2 -p 1-1/2"
+    expect output(game).contains("Packed: nothing")
+    expect verdict("{game} --misere --all")
+      == "The last curve loses.\nPlayer 2 is to move, and wins.\nWinning moves: 3-3"
+  })
+}
+
+test "misère play has the same refusals" with scenarios {
+  with_tool(() => {
+    for game in ["3 -p 1-2", "2x3 --new-dot 4", "3x"] {
+      result = run_command("{game} --misere")
+      expect result.exit_code == 2 and result == run_command(game)
+    }
   })
 }

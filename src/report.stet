@@ -4,16 +4,21 @@ import ./advice
 import ./board { Board }
 import ./notation
 import ./position { Position }
+import ./rules { Ending }
 import ./solver { Solver }
 import ./sums { Collector, Sums }
 
 // Gives the canonical string of each independent part, in hex.
-pub fn packed_line(board: Board) -> Text {
-  var sums = Sums {}, collector = Collector.new()
+fn packed_lands(board: Board, ending: Ending) -> List<Text> {
+  var sums = Sums {}, collector = Collector.new(ending)
   collector.add(edit sums, Position.of_board(board), 0)
-  lands = sums.lands(0)
+  sums.lands(0).map(land => codec.hex(land))
+}
+
+pub fn packed_line(board: Board, ending: Ending) -> Text {
+  lands = packed_lands(board, ending)
   if lands.is_empty() { return "Packed: nothing" }
-  "Packed: {lands.map(land => codec.hex(land)).join(" + ")}"
+  "Packed: {lands.join(" + ")}"
 }
 
 // Player 1 makes the first move of the game.
@@ -28,6 +33,10 @@ pub fn winner_line(moves_played: Size, is_lost: Bool) -> Text {
 
 // The player to move has to be the winner.
 pub fn moves_line(board: Board, edit solver: Solver, lists_all: Bool) -> Text {
+  if solver.ending == :misere and packed_lands(board, :misere).is_empty() {
+    return "No move is left."
+  }
+
   if lists_all {
     moves = advice.winning_moves(board, edit solver)
     if moves.is_empty() { panic("a won position has a winning move") }
@@ -36,6 +45,13 @@ pub fn moves_line(board: Board, edit solver: Solver, lists_all: Bool) -> Text {
 
   move = advice.winning_move(board, edit solver) else panic("a won position has a winning move")
   "Winning move: {notation.move_text(board, move)}"
+}
+
+pub fn value_line(value: Size, ending: Ending) -> Text {
+  match ending {
+    :normal => "Sprague-Grundy value: {value}"
+    :misere => "Misere value: {value}"
+  }
 }
 
 pub fn stats_line(solver: Solver) -> Text {
