@@ -10,3 +10,8 @@ done
 for count in 16 22 23 28 29; do
   "$PROGRAM" "${count}x3" | grep '^Winning move: '
 done
+
+# As published, the first player wins these in misère play.
+for count in 10 11; do
+  "$PROGRAM" "${count}x3" --misere | grep '^Winning move: '
+done

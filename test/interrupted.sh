@@ -17,6 +17,7 @@ shows() {
 
 shows '^Packed: ' 26x3
 shows '^Player 1 is to move, and wins' 23x3 --all
+shows '^The last curve loses' 26x3 --misere
 
 # There's no search for an answer that can't be written.
 code=0

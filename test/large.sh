@@ -30,3 +30,19 @@ done
 
 # Dead dots change only the numbers of the others.
 "$PROGRAM" 100000x0 3x3 | grep -qx 'Winning move: 100001-100001/100002'
+
+# A misère game that needs more than 1 MiB of records has the same winner when it has to forget.
+"$PROGRAM" 6x4 --misere --stats > out
+test "$(table_bytes)" -gt 1048576
+winner=$(grep '^Player' out)
+"$PROGRAM" 6x4 --misere --table 1 --stats > out
+grep -qx "$winner" out
+test "$(table_bytes)" -le 1048576
+
+"$PROGRAM" 6x3 --misere --all --value --stats > out
+for cores in 1 2 3 4; do
+  STET_CORES=$cores "$PROGRAM" 6x3 --misere --all --value --stats | cmp - out
+done
+
+# The first player draws the last of these 2,501 curves.
+"$PROGRAM" 5002x1 --new-dot 2 --misere | grep -qx 'Player 1 is to move, and player 2 wins.'

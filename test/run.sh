@@ -40,3 +40,15 @@ ends_with "$won 1-1/2,3 1-1/2,3,4,5,6 Sprague-Grundy value: 1" 11x3 --all --valu
 "$PROGRAM" 2x2 4x3 2x4 1x5 | grep -qx 'Player 1 is to move, and wins.'
 "$PROGRAM" 14x3 -p 1-2 | grep -qx 'Player 2 is to move, and wins.'
 "$PROGRAM" 12x3 -p 1-2 -p 3-3/4,5,6 -p 7-8 | grep -qx 'Player 2 is to move, and wins.'
+
+# The published winners of misère Sprouts, each within ten seconds.
+for count in 2 3 4 7 8 9; do
+  timeout 10 "$PROGRAM" "${count}x3" --misere > out
+  grep -qx 'Player 1 is to move, and player 2 wins.' out
+done
+
+for count in 1 5 6; do
+  timeout 10 "$PROGRAM" "${count}x3" --misere > out
+  "$PROGRAM" "${count}x3" --misere --play "$(sed -n 's/^Winning move: //p' out)" > after
+  grep -qx 'Player 2 is to move, and player 1 wins.' after
+done
