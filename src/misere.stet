@@ -12,13 +12,15 @@ import ./rules { Capacity }
 import ./sums { Part, Sum, Sums }
 import ./values { Values }
 
+// Whether no sum has two lands, whose values the search would XOR.
+pub spec fn are_joined(sums: Sums) -> Bool {
+  every sum in sums.list { sum.limit - sum.first <= 1 }
+}
+
 // Returns a sum for each of these, whose value is 0 just if the player to move loses in misère
 // play. No lands may have been canceled.
 pub fn joined(sums: Sums, new_dot: Capacity) -> Sums {
-  claim result.list.size == sums.list.size and result.is_in_order()
-
-  // The search is never given two lands whose values it could XOR.
-  claim every sum in result.list { sum.limit - sum.first <= 1 }
+  claim result.list.size == sums.list.size and result.is_in_order() and are_joined(result)
 
   // A player with no move has won, and one who can only take the last of a heap has lost.
   claim every i, sum in sums.list {

@@ -37,6 +37,11 @@ pub type Solver {
 }
   claim @path.first()?.node.limits == no_limits
 
+  // No misère answer rests on the XOR of two lands' values.
+  claim if @ending == :misere {
+    every premise in @premises { misere.are_joined(premise.options) }
+  }
+
 pub spec fn Solver.accepts(self, values: Values) -> Bool {
   every premise in @premises { premise.holds(values) }
 }
