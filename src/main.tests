@@ -31,7 +31,7 @@ test "a game is solved from its start" with scenarios {
   })
 }
 
-// This and the one above are README.md's examples.
+// This and the one above are README.md's first examples.
 test "a game is followed from the moves so far" with scenarios {
   with_tool(() => {
     expect run_command("3x3 --play 1-1/2 --play 2-2").stdout == """
@@ -158,6 +158,7 @@ test "bad starting rules are refused" with scenarios {
   })
 }
 
+// The first is README.md's example.
 test "a misère game is solved from its start" with scenarios {
   with_tool(() => {
     expect output("3x3 --misere --value") == """
