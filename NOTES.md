@@ -1,19 +1,21 @@
 # Notes
 
 ## Open questions about the spec
-None.
+- **Is it all right that `--short` sometimes keeps place numbers?** Its ticket asks for dots alone, but `--play` reads bare dots as the lowest legal places, and those can lose. In `3 4 -p 2-2/1`, `2.2-2.2` wins, and `2-2` means `2.1-2.1`, which loses. Rule 5 outranks the ticket, so a move is written in full where its dots alone would lead to a different `Packed` line. That includes a different position that happens to win too: it isn't the same move, `--all` would list one win twice and leave another out, and finding out could take another search and change `--stats`.
 
 ## Rules that must always hold
 1. No dot ever has more curve ends than its capacity.
 2. Every move joins two places on the boundary of one region, so curves never cross.
 3. Simplifying a position never changes who wins, with or without `--misere`.
 4. Rules that could let play go on forever are refused, and every game that's accepted ends.
-5. The winner that's reported does win, and so does each move that's reported as winning. With `--misere`, that's when the last curve loses, and no simplifying, splitting or forgetting changes it.
+5. The winner that's reported does win, and so does each move that's reported as winning, as `--play` reads it. With `--misere`, that's when the last curve loses, and no simplifying, splitting or forgetting changes it.
 6. `Packed` gives a position the same short string however it was drawn, but for the collision below. Under the same `--new-dot`, different games never share a string, there or in the table.
 7. The position table never grows past its limit. All that a misère search remembers about solved positions is in that table, and so counts toward `--table` and `--stats`.
 8. Hashes and the network's guesses only steer the search. An answer rests on whole strings alone.
 9. The same command gives the same output, on any number of cores.
 10. Misère play costs other games nothing: without `--misere`, it changes no output and slows no search.
+11. A bare dot in `--play` is never refused when some choice of its places makes the move legal.
+12. Bare dots and `--short` change nothing for a command that was accepted without them.
 
 ## Other rules
 - New dots have a capacity of 3, or of 2 if `--new-dot` says so. More is always refused, even if the starting dots allow no first move.
@@ -25,7 +27,9 @@ None.
 - A capacity or a count is a whole number below 2^32. Zero is allowed: a dot of capacity 0 is dead, and a game with no move is lost by the player to move, or with `--misere` won.
 - The page is treated as a sphere, which gives the same game, so no region is marked as the outside.
 - A place keeps its number as the game goes on. When a curve divides it, the half that a walk reaches first keeps the number.
-- A dot with several places has to be named with the place's number, even if only one would make the move legal.
+- Either end of a move may be a bare dot. Of the places that make the whole move legal, it takes the lowest at the end that's written first, and then the lowest at the other. An end with a place number keeps it.
+- If an end has several places to choose from and none is legal, the reason is `no choice of places makes that move legal`. A move with nothing to choose is refused for its own reason. An unknown dot or place, or text that can't be read, is reported first, wherever it is in the move.
+- `--short` writes a winning move by its dots alone whenever `--play` would read that as a move to the same `Packed` line, even by other places. Otherwise both ends are written as they are without `--short`. No other line changes, not even that of `--stats`.
 - Dead boundaries are left on a winning move's right.
 - `--stats` adds up what all the workers searched. If the plain search took over, it counts only that.
 - `Packed` doesn't say what `--new-dot` is, so `3` has the same string under either rule, though its winner differs.
