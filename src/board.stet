@@ -104,6 +104,42 @@ pub fn Board.boundaries(self, region: Size) -> List<List<Size>> {
   found
 }
 
+// Refuses an illegal move. For a legal one, returns a place of each dot after its /.
+fn Board.check(self, move: Move) -> List<Size> fails Illegal {
+  require move.from < @places.size, move.to < @places.size
+
+  region = @places[move.from].region
+  if @places[move.to].region != region { fail :different_regions }
+  if not @has_room(move.from, move.to) { fail :over_capacity }
+
+  own_boundary = @boundary(move.from)
+  if not own_boundary.has(move.to) and not move.left.is_empty() { fail :nothing_is_cut }
+  var moved = List<Size>()
+  for done, dot in move.left {
+    invariant moved.size == done
+    invariant every i, place in moved {
+      place < @places.size
+        and @places[place].dot == move.left[i]
+        and @places[place].region == region
+        and not own_boundary.has(place)
+    }
+
+    place =
+      @places.find_where(each => each.dot == dot and each.region == region) else fail :not_movable
+    if own_boundary.has(place) { fail :not_movable }
+    moved.push(place)
+  }
+
+  moved
+}
+
+pub fn Board.allows(self, move: Move) -> Bool {
+  require move.from < @places.size, move.to < @places.size
+
+  _ = @check(move) catch _ { return false }
+  true
+}
+
 pub fn Board.play(edit self, move: Move) fails Illegal {
   require move.from < @places.size, move.to < @places.size
 
@@ -187,28 +223,8 @@ pub fn Board.play(edit self, move: Move) fails Illegal {
   claim if succeeds { 0 <= @free_connections() < (old self).free_connections() }
   claim if fails { identical(self, old self) }
 
-  region = @places[move.from].region
-  if @places[move.to].region != region { fail :different_regions }
-  if not @has_room(move.from, move.to) { fail :over_capacity }
-
+  var moved = @check(move)
   own_boundary = @boundary(move.from)
-  if not own_boundary.has(move.to) and not move.left.is_empty() { fail :nothing_is_cut }
-  var moved = List<Size>()
-  for done, dot in move.left {
-    invariant moved.size == done
-    invariant every i, place in moved {
-      place < @places.size
-        and @places[place].dot == move.left[i]
-        and @places[place].region == region
-        and not own_boundary.has(place)
-    }
-
-    place =
-      @places.find_where(each => each.dot == dot and each.region == region) else fail :not_movable
-    if own_boundary.has(place) { fail :not_movable }
-    moved.push(place)
-  }
-
   first = @places[move.from].dot
   second = @places[move.to].dot
   middle = @places.size

@@ -60,6 +60,17 @@ test "each kind of illegal move is refused" {
   expect board.play(Move { from: 1, to: 1, left: [each(1, 2, 99)] }) fails :not_movable
 }
 
+test "a move can be asked about without playing it" {
+  var board = board_of([3, 3, 3, 0])
+  board.play(Move { from: 0, to: 0, left: [2] })
+  move = Move { from: each(0..7), to: each(0..7), left: each([], [1], [2], [3, 1]) }
+  if board.allows(move) {
+    expect board.play(move) succeeds
+  } else {
+    expect board.play(move) fails _
+  }
+}
+
 type FewDots = List<Int> where it.size <= 3 and it.all(capacity => 0 <= capacity <= 4)
 
 test "a board allows the model's moves and no others" (dots: FewDots, spent: Bool, picks: [u8; 3]) {
