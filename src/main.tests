@@ -300,3 +300,67 @@ test "misère play has the same refusals" with scenarios {
     }
   })
 }
+
+test "a move can be given by its dots alone" with scenarios {
+  with_tool(() => {
+    expect output("3x3 -p 1-1/2 -p 1-2 --all") == """
+      Region 1: (1.1 4.2) (3)
+      Region 2: (2 5.2 1.3 4.1 1.2 5.1)
+      Free connections: 1=0 2=2 3=3 4=1 5=1
+      Packed: d2b3a449
+      Player 1 is to move, and wins.
+      Winning moves: 4.2-3 3-3 2-2 2-5.2 2-4.1 5.2-4.1
+
+      """
+
+    expect output("3x3 -p 1-1/2 -p 4-1 --all") == """
+      Region 1: (1.1 4.2) (3)
+      Region 2: (2) (1.2 5.2 4.3)
+      Region 3: (4.1 5.1 1.3)
+      Free connections: 1=0 2=3 3=3 4=0 5=1
+      Packed: 37 + b506
+      Player 1 is to move, and wins.
+      Winning moves: 3-3 2-5.2
+
+      """
+
+    expect output("3x3 -p 1-1/2 -p 1-4/2 --all") == """
+      Region 1: (1.1 4.2) (3)
+      Region 2: (4.1 5.2 1.3)
+      Region 3: (2) (1.2 5.1 4.3)
+      Free connections: 1=0 2=3 3=3 4=0 5=1
+      Packed: 37 + b506
+      Player 1 is to move, and wins.
+      Winning moves: 3-3 2-5.1
+
+      """
+  })
+}
+
+test "a move can have one bare dot and one place number" with scenarios {
+  with_tool(() => {
+    expect output("2x4 -p 1-1 -p 1-3.1 --all --value") == """
+      Region 1: (1.1 3.2) (2)
+      Region 2: (3.1 4.2 1.3)
+      Region 3: (1.2 4.1 3.3)
+      Free connections: 1=1 2=4 3=0 4=1
+      Packed: ae5d594b00
+      Player 1 is to move, and player 2 wins.
+      Sprague-Grundy value: 0
+
+      """
+  })
+}
+
+test "a move is refused if no choice of places is legal" with scenarios {
+  with_tool(() => {
+    for move in ["1-1", "1.1-4/2", "2-4/3"] {
+      expect run_command("3x3 -p 1-1/2 -p {move}")
+        == refusal("move 2, {move}: no choice of places makes that move legal")
+    }
+
+    expect run_command("3x3 -p 1-1/2 -p 1-5") == refusal("move 2, 1-5: there's no such dot")
+    expect run_command("3x3 -p 1-1/2 -p 1-4.3")
+      == refusal("move 2, 1-4.3: that dot has no such place")
+  })
+}

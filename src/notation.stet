@@ -2,24 +2,51 @@
 //
 // Dots count from 1. A place is named by its dot, as in 4, and if the dot has several, by a second
 // number too, as in 4.2. A move is two places and any dots on the curve's left, as in 4.2-4.2/1,3.
+// Either end may be a bare dot, which stands for its lowest place that makes the move legal.
 import ./board { Board, Move }
 
 pub table Unreadable | message: Str {
   not_a_move         | "write a move as PLACE-PLACE or PLACE-PLACE/DOT,DOT"
   unknown_dot        | "there's no such dot"
   unknown_place      | "that dot has no such place"
-  ambiguous_place    | "that dot has several places, so say which, as in 4.1"
+  no_legal_choice    | "no choice of places makes that move legal"
 }
+
+// One end of a curve, as it's written.
+type End = bare_dot(Size) | place(Size)
 
 pub fn parse_move(board: Board, text: Str) -> Move {
   (curve, side) = text.cut('/')
   (from, some(to)) = curve.cut('-') else fail Unreadable.not_a_move
-  var move = Move { from: parse_place(board, from), to: parse_place(board, to) }
-  if side is some(dots) {
-    move.left = dots.split(',').map(dot => parse_dot(board, dot))
+  (first, second) = (parse_end(board, from), parse_end(board, to))
+  var left = List<Size>()
+  if side is some(dots) { left = dots.split(',').map(dot => parse_dot(board, dot)) }
+
+  choose_places(board, first, second, left)
+}
+
+// If there's nothing to choose, even an illegal move is returned, so that the board can say why.
+fn choose_places(board: Board, first: End, second: End, left: List<Size>) -> Move {
+  (starts, finishes) = (choices(board, first), choices(board, second))
+  if starts.size == 1 and finishes.size == 1 {
+    return Move { from: starts[0], to: finishes[0], left }
   }
 
-  move
+  for from in starts {
+    for to in finishes {
+      move = Move { from, to, left }
+      if board.allows(move) { return move }
+    }
+  }
+
+  fail Unreadable.no_legal_choice
+}
+
+fn choices(board: Board, end: End) -> List<Size> {
+  match end {
+    :bare_dot(dot) => places_of(board, dot)
+    :place(place) => [place]
+  }
 }
 
 pub fn move_text(board: Board, move: Move) -> Text {
@@ -53,16 +80,22 @@ fn parse_dot(board: Board, text: Str) -> Size {
   number - 1
 }
 
-fn parse_place(board: Board, text: Str) -> Size {
-  (dot, suffix) = text.cut('.')
-  places = places_by_dot(board)[parse_dot(board, dot)]
-  digits = suffix else {
-    [only] = places else fail Unreadable.ambiguous_place
-    return only
+fn parse_end(board: Board, text: Str) -> End {
+  (name, suffix) = text.cut('.')
+  dot = parse_dot(board, name)
+  digits = suffix else return :bare_dot(dot)
+  number = digits.parse_digits(10) else fail Unreadable.not_a_move
+  :place(places_of(board, dot).get(number - 1) else fail Unreadable.unknown_place)
+}
+
+// Returns a dot's places in the order of their numbers.
+fn places_of(board: Board, dot: Size) -> List<Size> {
+  var places = List<Size>()
+  for index, place in board.places {
+    if place.dot == dot { places.push(index) }
   }
 
-  number = digits.parse_digits(10) else fail Unreadable.not_a_move
-  places.get(number - 1) else fail Unreadable.unknown_place
+  places
 }
 
 fn place_names(board: Board) -> List<Text> {
