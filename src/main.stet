@@ -17,6 +17,7 @@ data Options {
   misere: Bool,           // whoever draws the last curve loses
   play: List<Text>,       // make this move first, such as 1-2 or 1-1/2,3
   all: Bool,              // list every different winning move, which takes much longer
+  short: Bool,            // write winning moves by their dots alone, wherever that's enough
   value: Bool,            // give the Sprague-Grundy value, or the misere value
   table: Mebibytes = 64,  // the most memory for the position table, in MiB
   stats: Bool,            // say how much was searched, and how large the table is
@@ -71,7 +72,10 @@ fn run(options: Options) {
   position = Position.of_board(board)
   is_lost = solver.is_lost(position)
   show(report.winner_line(options.play.size, is_lost))
-  if not is_lost { show(report.moves_line(board, edit solver, options.all)) }
+  if not is_lost {
+    show(report.moves_line(board, edit solver, options.all, options.short))
+  }
+
   if options.value { show(report.value_line(solver.value(position), ending)) }
   if options.stats { show(report.stats_line(solver)) }
 }

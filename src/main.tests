@@ -364,3 +364,77 @@ test "a move is refused if no choice of places is legal" with scenarios {
       == refusal("move 2, 1-4.3: that dot has no such place")
   })
 }
+
+test "--short writes the winning moves by their dots" with scenarios {
+  with_tool(() => {
+    expect output("3x3 -p 1-1/2 -p 2-2 --all --short") == """
+      Region 1: (1.1 4.2) (3)
+      Region 2: (2.1 5.2) (4.1 1.2)
+      Region 3: (5.1 2.2)
+      Free connections: 1=1 2=1 3=3 4=1 5=1
+      Packed: 96762625ed4a
+      Player 1 is to move, and wins.
+      Winning moves: 1-3 1-4 3-3 2-4 2-5
+
+      """
+
+    expect output("2x4 -p 1-1 --misere --short") == """
+      Region 1: (1.1 3.2) (2)
+      Region 2: (3.1 1.2)
+      Free connections: 1=2 2=4 3=1
+      Packed: aaa99412
+      The last curve loses.
+      Player 2 is to move, and wins.
+      Winning move: 1-1
+
+      """
+
+    expect output("3x3 -p 1-1/2 -p 1-2 -p 2-5 --short --value") == """
+      Region 1: (1.1 4.2) (3)
+      Region 2: (4.1 1.2 5.1 6.2 2.2 5.2 1.3)
+      Region 3: (2.1 6.1 5.3)
+      Free connections: 1=0 2=1 3=3 4=1 5=0 6=1
+      Packed: eeed8a680d
+      Player 2 is to move, and player 1 wins.
+      Sprague-Grundy value: 0
+
+      """
+  })
+}
+
+test "--short keeps the dots after /" with scenarios {
+  with_tool(() => {
+    expect verdict("4x3 -p 2-1 --all").ends_with("Winning moves: 5.2-3 1-2/3 3-4")
+    expect verdict("4x3 -p 2-1 --all --short").ends_with("Winning moves: 5-3 1-2/3 3-4")
+  })
+}
+
+test "--short keeps the place numbers of a move whose dots alone would lose" with scenarios {
+  with_tool(() => {
+    game = "3 4 -p 2-2/1"
+    expect verdict("{game} --short") == "Player 2 is to move, and wins.\nWinning move: 2.2-2.2"
+    expect verdict("{game} -p 2.2-2.2") == "Player 1 is to move, and player 2 wins."
+    expect verdict("{game} -p 2-2").starts_with("Player 1 is to move, and wins.")
+    expect verdict("2x4 -p 2-2/1 --misere --all --short").ends_with("Winning moves: 2.2-2.2")
+  })
+}
+
+// Here 5-1 would be the move that's listed next, as 1-5.
+test "--short doesn't turn one winning move into another" with scenarios {
+  with_tool(() => {
+    game = "3x3 -p 1-3 -p 1-4.1 --all"
+    expect verdict(game).ends_with("Winning moves: 2-5.2 2-2 5.2-1.2 1.1-5.1 1.1-3 3-3")
+    expect verdict("{game} --short").ends_with("Winning moves: 2-5 2-2 5.2-1.2 1-5 1-3 3-3")
+  })
+}
+
+test "--short changes no other line" with scenarios {
+  game = each("3x3 -p 1-3 -p 1-4.2", "2x4 -p 1-1 --new-dot 2", "2x3", "1")
+  options = "{each("", "--all")} {each("", "--misere")} --value --stats --table 1"
+  with_tool(() => {
+    expect output("{game} {options} --short")
+        .lines()
+        .filter(line => not line.starts_with("Winning"))
+      == output("{game} {options}").lines().filter(line => not line.starts_with("Winning"))
+  })
+}

@@ -51,9 +51,17 @@ fn choices(board: Board, end: End) -> List<Size> {
 
 pub fn move_text(board: Board, move: Move) -> Text {
   names = place_names(board)
-  curve = "{names[move.from]}-{names[move.to]}"
-  if move.left.is_empty() { return curve }
-  "{curve}/{move.left.map(dot => "{dot + 1}").join(",")}"
+  "{names[move.from]}-{names[move.to]}{side_text(move)}"
+}
+
+// Writes a move by its dots alone. That may read back as a move between other places of those dots.
+pub fn bare_text(board: Board, move: Move) -> Text {
+  "{board.places[move.from].dot + 1}-{board.places[move.to].dot + 1}{side_text(move)}"
+}
+
+fn side_text(move: Move) -> Text {
+  if move.left.is_empty() { return "" }
+  "/{move.left.map(dot => "{dot + 1}").join(",")}"
 }
 
 // Lists each region's boundaries, and then what each dot has left.
