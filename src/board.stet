@@ -146,6 +146,8 @@ pub fn Board.play(edit self, move: Move) fails Illegal {
   spec from = (old @places)[move.from]
   spec to = (old @places)[move.to]
 
+  claim succeeds == (old self).allows(move)
+
   // Every move joins places of one region.
   claim if succeeds { from.region == to.region }
 

@@ -15,6 +15,20 @@ pub table Unreadable | message: Str {
 // One end of a curve, as it's written.
 type End = bare_dot(Size) | place(Size)
 
+fn End.is_on(self, board: Board) -> Bool {
+  match self {
+    :bare_dot(dot) => dot < board.dots.size
+    :place(place) => place < board.places.size
+  }
+}
+
+spec fn End.can_mean(self, board: Board, place: Int) -> Bool {
+  0 <= place < board.places.size and match self {
+    :bare_dot(dot) => board.places[place].dot == dot
+    :place(named) => place == named
+  }
+}
+
 pub fn parse_move(board: Board, text: Str) -> Move {
   (curve, side) = text.cut('/')
   (from, some(to)) = curve.cut('-') else fail Unreadable.not_a_move
@@ -27,13 +41,41 @@ pub fn parse_move(board: Board, text: Str) -> Move {
 
 // If there's nothing to choose, even an illegal move is returned, so that the board can say why.
 fn choose_places(board: Board, first: End, second: End, left: List<Size>) -> Move {
+  require first.is_on(board), second.is_on(board)
+
+  // The move has the dots and the place numbers that were written.
+  claim if succeeds {
+    first.can_mean(board, result.from) and second.can_mean(board, result.to) and result.left == left
+  }
+
+  // If any choice is legal, the move is accepted and legal, and no legal choice is lower.
+  claim every from in 0..board.places.size {
+    every to in 0..board.places.size {
+      if first.can_mean(board, from)
+          and second.can_mean(board, to)
+          and board.allows(Move { from, to, left }) {
+        succeeds
+          and board.allows(result)
+          and (result.from < from or (result.from == from and result.to <= to))
+      }
+    }
+  }
+
   (starts, finishes) = (choices(board, first), choices(board, second))
   if starts.size == 1 and finishes.size == 1 {
     return Move { from: starts[0], to: finishes[0], left }
   }
 
-  for from in starts {
-    for to in finishes {
+  for i, from in starts {
+    invariant every earlier in starts[..i] {
+      every to in finishes { not board.allows(Move { from: earlier, to, left }) }
+    }
+
+    for j, to in finishes {
+      invariant every earlier in finishes[..j] {
+        not board.allows(Move { from, to: earlier, left })
+      }
+
       move = Move { from, to, left }
       if board.allows(move) { return move }
     }
@@ -43,6 +85,14 @@ fn choose_places(board: Board, first: End, second: End, left: List<Size>) -> Mov
 }
 
 fn choices(board: Board, end: End) -> List<Size> {
+  require end.is_on(board)
+  claim every place in result { end.can_mean(board, place) }
+  claim every place in 0..board.places.size {
+    if end.can_mean(board, place) { result.has(place) }
+  }
+
+  claim result.is_sorted()
+
   match end {
     :bare_dot(dot) => places_of(board, dot)
     :place(place) => [place]
@@ -98,6 +148,13 @@ fn parse_end(board: Board, text: Str) -> End {
 
 // Returns a dot's places in the order of their numbers.
 fn places_of(board: Board, dot: Size) -> List<Size> {
+  claim every i in result { board.places.get(i)?.dot == dot }
+  claim every i, place in board.places {
+    if place.dot == dot { result.has(i) }
+  }
+
+  claim result.is_sorted()
+
   var places = List<Size>()
   for index, place in board.places {
     if place.dot == dot { places.push(index) }
