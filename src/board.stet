@@ -104,8 +104,9 @@ pub fn Board.boundaries(self, region: Size) -> List<List<Size>> {
   found
 }
 
-// Refuses an illegal move. For a legal one, returns a place of each dot after its /.
-fn Board.check(self, move: Move) -> List<Size> fails Illegal {
+// Refuses an illegal move. For a legal one, returns the boundary that it starts on, and a place of
+// each dot after its /.
+fn Board.check(self, move: Move) -> (List<Size>, List<Size>) fails Illegal {
   require move.from < @places.size, move.to < @places.size
 
   region = @places[move.from].region
@@ -130,7 +131,7 @@ fn Board.check(self, move: Move) -> List<Size> fails Illegal {
     moved.push(place)
   }
 
-  moved
+  (own_boundary, moved)
 }
 
 pub fn Board.allows(self, move: Move) -> Bool {
@@ -146,6 +147,7 @@ pub fn Board.play(edit self, move: Move) fails Illegal {
   spec from = (old @places)[move.from]
   spec to = (old @places)[move.to]
 
+  // Asking about a move gives the same answer as playing it.
   claim succeeds == (old self).allows(move)
 
   // Every move joins places of one region.
@@ -225,8 +227,7 @@ pub fn Board.play(edit self, move: Move) fails Illegal {
   claim if succeeds { 0 <= @free_connections() < (old self).free_connections() }
   claim if fails { identical(self, old self) }
 
-  var moved = @check(move)
-  own_boundary = @boundary(move.from)
+  (own_boundary, named) = @check(move)
   first = @places[move.from].dot
   second = @places[move.to].dot
   middle = @places.size
@@ -241,6 +242,7 @@ pub fn Board.play(edit self, move: Move) fails Illegal {
     spec drawn = @places
     spec right = right_side(drawn, own_boundary, move.to)
     prove is_closed(drawn, right)
+    var moved = named
     moved.push(middle)
     prove every place in moved { not right.has(place) }
     move_boundaries(edit @places, moved, @region_count)
