@@ -46,3 +46,11 @@ done
 
 # The first player draws the last of these 2,501 curves.
 "$PROGRAM" 5002x1 --new-dot 2 --misere | grep -qx 'Player 1 is to move, and player 2 wins.'
+
+# Dot 1 gets 300 places on one boundary, so the last move has 90,000 choices, and none is legal.
+star="303 300x1 --new-dot 2 $(seq -f '-p 1-%g' 2 301)"
+"$PROGRAM" $star --short | grep -qx 'Winning move: 1-1'
+code=0
+"$PROGRAM" $star -p 1-1/2 2> err || code=$?
+test "$code" = 2
+grep -q 'no choice of places' err

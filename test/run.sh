@@ -52,3 +52,13 @@ for count in 1 5 6; do
   "$PROGRAM" "${count}x3" --misere --play "$(sed -n 's/^Winning move: //p' out)" > after
   grep -qx 'Player 2 is to move, and player 1 wins.' after
 done
+
+# Short advice can be copied into the next --play, in either kind of play. Some of these moves would
+# lose by their dots alone.
+for game in '3x3 -p 1-1/2 -p 1-2' '3 4 -p 2-2/1' '2x4 -p 2-2/1 --misere' '2x3 -p 2-1 -p 2-3.2'; do
+  moves=$("$PROGRAM" $game --all --short | sed -n 's/^Winning moves: //p')
+  test -n "$moves"
+  for move in $moves; do
+    "$PROGRAM" $game --play "$move" | grep -qx 'Player . is to move, and player . wins.'
+  done
+done
