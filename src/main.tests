@@ -438,3 +438,18 @@ test "--short changes no other line" with scenarios {
       == output("{game} {options}").lines().filter(line => not line.starts_with("Winning"))
   })
 }
+
+// This is README.md's example.
+test "a game is followed and advised by dots alone" with scenarios {
+  with_tool(() => {
+    expect output("3x3 -p 1-1/2 -p 1-2 --all --short") == """
+      Region 1: (1.1 4.2) (3)
+      Region 2: (2 5.2 1.3 4.1 1.2 5.1)
+      Free connections: 1=0 2=2 3=3 4=1 5=1
+      Packed: d2b3a449
+      Player 1 is to move, and wins.
+      Winning moves: 4-3 3-3 2-2 2-5 2-4 5-4
+
+      """
+  })
+}
