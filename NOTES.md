@@ -15,7 +15,6 @@
 9. The same command gives the same output, on any number of cores.
 10. Misère play costs other games nothing: without `--misere`, it changes no output and slows no search.
 11. A bare dot in `--play` is never refused when some choice of its places makes the move legal.
-12. Bare dots and `--short` change nothing for a command that was accepted without them.
 
 ## Other rules
 - New dots have a capacity of 3, or of 2 if `--new-dot` says so. More is always refused, even if the starting dots allow no first move.
@@ -27,8 +26,7 @@
 - A capacity or a count is a whole number below 2^32. Zero is allowed: a dot of capacity 0 is dead, and a game with no move is lost by the player to move, or with `--misere` won.
 - The page is treated as a sphere, which gives the same game, so no region is marked as the outside.
 - A place keeps its number as the game goes on. When a curve divides it, the half that a walk reaches first keeps the number.
-- Either end of a move may be a bare dot. Of the places that make the whole move legal, it takes the lowest at the end that's written first, and then the lowest at the other. An end with a place number keeps it.
-- If an end has several places to choose from and none is legal, the reason is `no choice of places makes that move legal`. A move with nothing to choose is refused for its own reason. An unknown dot or place, or text that can't be read, is reported first, wherever it is in the move.
+- If a bare dot has several places to choose from and none is legal, the reason is `no choice of places makes that move legal`. A move with nothing to choose is refused for its own reason. An unknown dot or place, or text that can't be read, is reported first, wherever it is in the move.
 - `--short` writes a winning move by its dots alone whenever `--play` would read that as a move to the same `Packed` line, even by other places. Otherwise both ends are written as they are without `--short`. No other line changes, not even that of `--stats`.
 - Dead boundaries are left on a winning move's right.
 - `--stats` adds up what all the workers searched. If the plain search took over, it counts only that.
