@@ -26,3 +26,34 @@ One bug, which costs time. No wrong winner, value, move or board was found.
 - **`Packed`,** on 114,000 positions with `--misere`, against a separate test of whether two simplified positions are the same. The 8,946 different ones had one string each, and none shared. Two tries at NOTES.md's Thue-Morse boundary didn't give a second string.
 - **Edges:** bad and huge numbers, malformed moves, no dots, a million dead dots, 62 to 65 dots, `--table` at and past its limits, a full or closed output, and one to four cores. Refusing a bare move took 0.4 s with 300 places, and 18 s with 1,000 on a busy machine.
 - README.md's four examples and the 16 given cases run as shown.
+
+## 2027-01-09, at ed3f1a0
+A second review of the same code, so the bug above is still open. One more bug, which also costs time. No wrong winner, value or move was found.
+
+### Bug: copies of one three-dot drawing take minutes to pack, before any search
+The drawing is four moves of ordinary Sprouts: `2-3`, `1-2`, `1-3`, and then dot 1 to the first new dot. This writes the moves for K copies, in a game that starts with N dots:
+
+    copies() {  # K N
+      for j in $(seq 0 $(($1 - 1))); do
+        a=$((3*j + 1)) b=$((3*j + 2)) c=$((3*j + 3))
+        echo "-p $b-$c -p $a-$b -p $a-$c -p $a-$(($2 + 4*j + 1))"
+      done
+    }
+
+- **Input:** `curves 51x3 $(copies 17 51)`
+- **Right answer:** the `Packed` line at once, however long the winner then takes. It's the short canonical string that SPEC.md asks for, and it needs no search of the game. If each copy's last move is `$a-$b` instead, the line comes in under 0.1 s.
+- **What it did:** it printed the board, and had no `Packed` line after 560 s, when it was stopped. The line took 0.05 s for 10 copies, 0.7 s for 12, 2.5 s for 14, and about 35 s for 15 or 16.
+- **It also holds up a game that needs no search.** `curves 96x3 2 2x1 $(copies 32 99) -p 97-97/$(seq -s, 1 3 46),98 -p 228-98 --stats` has two equal lands of 16 copies, which cancel. It rightly said `Packed: nothing`, that player 2 wins and `Positions searched: 0`, but took 546 s. With `$a-$b` as above, the same answer takes 0.02 s.
+
+These boards are large and made on purpose. On the random games below, `Packed` never took over 0.06 s.
+
+### For the owner to decide
+- **Retraining can cost far more than README.md says,** which is that "any one game's time can double or halve with new weights". Its command, `tmp/train FILE --steps 40000`, took 7 minutes. In a copy built with those weights, `25x3` was stopped after 400 s, against 1.2 s with the committed ones, and `15x3` took 2.9 s against 0.14 s. The other six games of README.md's table had the same winners, and took up to about three times as long as it lists. That command writes over src/quick/weights.bin, and doesn't give the committed weights back. Should README.md warn of that?
+
+### What was tried
+- **The quick search against the plain one,** on 718 random positions played down to at most 19 to 27 free connections, with `--all --value`, either `--new-dot`, and `--table` of 1 or 64. A large walled-off land of known value forced the plain search. The values agreed, up to 9, and so did the number of winning moves where new dots have a capacity of 3. Another 182 were left unfinished after 6 s.
+- **183 whole random games** of 15 to 90 dots, a third of them with `--misere`, solved with `--short` from the end backward until a position took over 4 s. In 3,400 positions there was no panic or refused move, and no quick winner whose winning move took over 2 s.
+- **Symmetric boards:** 3, 6 and 9 copies of the drawing above each kept one `Packed` line over 100 numberings and orders of play. One more try at NOTES.md's Thue-Morse boundary, as a star of 6,144 spokes in four rotations, gave no second string.
+- **A full table:** with `--table 1`, `20x3`, `25x3` and misère `10x3` kept their winners, and took at most five times as long as README.md lists.
+- **The trainer:** a missing or cut-short `--from`, the same file in and out, a link, a missing folder, extreme `--rate` and `--max-free`, and one core against four. Nothing went wrong.
+- **The command line:** repeated options, options before and among the dots, `--play=MOVE`, and a dot or a boundary named twice after `/`.
