@@ -175,3 +175,13 @@ test "branches that differ far from the middle aren't tried in every order" (see
   expect canonizer.seen.size <= 1 << 7
   expect string_of(redrawn(land, edit rng)) == output
 }
+
+// Any order of work that multiplies the copies' ties runs out of time here.
+test "thirty copies of small drawings soon get one string, however they lie" (seed: u64) {
+  set_time_limit(60s)
+  var rng = random.new(seed)
+  for layout in samples.Layout.all {
+    land = samples.many_copies(seed, 30, layout)
+    expect string_of(redrawn(land, edit rng)) == string_of(land)
+  }
+}

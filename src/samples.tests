@@ -148,3 +148,52 @@ pub fn sums_of(positions: [Position], ending: Ending = :normal) -> Set<List<List
   for position in positions { collector.add(edit sums, position, 0) }
   Set.of(List.filled_by(sums.list.size, index => sums.lands(index).map(land => land.list())))
 }
+
+// Returns a small drawing, whose outside is its first boundary. Half are rings of dots that all look
+// alike from nearby, with a region behind each few of them, since random play seldom makes those.
+fn small_drawing(edit rng: random.Rng) -> Position {
+  if rng.chance(0.5) {
+    game = random_game(u64(rng.below(1 << 32)), max_free: 10)
+    return lands(of_game(game)).first() else parse("a", "2")
+  }
+
+  (width, count, has_center) = (rng.between(1, 3), rng.between(2, 3), rng.chance(0.5))
+  var ring = List.filled_by(width * count, dot => dot), free: List<Size> = List.filled(ring.size, 1)
+  behind = ring.chunks(width).map(dots => dots.list())
+  if rng.chance(0.3) { rng.shuffle(edit ring) }
+  var all_regions: List<model.Region> = [[ring]]
+  for dots in behind {
+    all_regions.push([if has_center or width == 1 { dots + [ring.size] } else { dots }])
+  }
+
+  free.push(1)
+  of_regions(all_regions, free)
+}
+
+pub type Layout = side_by_side | nested | scattered | round_a_dot | in_loops | in_a_ring
+
+// Returns a land with copies of one or two small drawings, and some of their mirror images.
+pub fn many_copies(seed: u64, count: Int, layout: Layout) -> Position {
+  var rng = random.new(seed), free: List<Size> = List.filled(count, 2)
+  var all_regions: List<model.Region> = [[[0]]]
+  drawings = List.filled_by(rng.between(1, 2), _ => small_drawing(edit rng))
+  for index in 0..count {
+    drawing = drawings[rng.below(drawings.size)]
+    var added = regions(drawing).map(region => region.map(dots => dots.map(dot => free.size + dot)))
+    free.extend(drawing.free)
+    var outside = added.remove(0)
+    if rng.chance(0.5) { outside = outside.map(dots => dots.reversed()) }
+    match layout {
+      :side_by_side => all_regions[0].append(outside)
+      :nested => all_regions[all_regions.size - 1].append(outside)
+      :scattered => all_regions[rng.below(all_regions.size)].append(outside)
+      :round_a_dot => all_regions[0][0].append(outside[0] + [outside[0][0], 0])
+      :in_loops => all_regions.push(outside + [[0]])
+      :in_a_ring => all_regions.push(outside + [[index, (index + 1) % count]])
+    }
+
+    all_regions.append(added)
+  }
+
+  lands(of_regions(all_regions, free))[0]
+}
