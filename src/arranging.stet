@@ -33,6 +33,9 @@ pub fn Choices.advance(edit self, max_depth_kept: Size) -> Size? {
 
 pub fn Choices.length(self) -> Size { @path.size }
 
+// Counts the candidates that are still to come at this path's ties.
+pub fn Choices.untried(self) -> Int { @path.sum(choice => choice.count - choice.taken - 1) }
+
 fn Choices.pick(edit self, count: Size) -> Size {
   if count == 1 { return 0 }
   if @depth == @path.size { @path.push(Choice { taken: 0, count }) }
@@ -49,7 +52,7 @@ const unranked = 1 << 56
 
 pub type Arranger {
   pub readonly arranged: Position = Position {},
-  prints: Fingerprints,
+  pub readonly prints: Fingerprints,
   ranks: List<Int> = [],
   regions_left: List<Int> = [],
   boundaries_left: List<Int> = [],
@@ -157,8 +160,9 @@ fn Arranger.add_region(
       }
     }
 
+    // The rest keep their order, so that copies which were side by side stay so on the first path.
     chosen = @ties[choices.pick(@ties.size)]
-    dots = land.boundary(@boundaries_left.swap_remove(chosen.index))
+    dots = land.boundary(@boundaries_left.remove(chosen.index))
     add_boundary(edit @arranged, edit @ranks, dots, chosen)
   }
 

@@ -4,8 +4,12 @@
 // two paths give the same string, the branch that the later one took is a copy of the earlier
 // one's, and the rest of it is skipped. A land that only looks symmetric from nearby gives many
 // different strings instead, and is then arranged again with sharper fingerprints.
+//
+// Copies of one drawing can still leave too many paths, since their ties multiply. Such a land is
+// redrawn in a standard way (pieces.stet), and its string is that drawing's first arrangement.
 import ./arranging { Arranger, Choices }
 import ./packing { Packer }
+import ./pieces
 import ./position { Position }
 import ./recent { Recent }
 
@@ -17,7 +21,12 @@ data Seen { start: Size, end: Size, common_choices: Size }
 // it's drawn.
 const few_strings = 16
 
+// Past this many paths, it's cheaper to redraw a land. It has the same number of them however it's
+// drawn, too. Its string may depend on the limit, so only those made under one limit are compared.
+pub const few_paths = 64
+
 pub type Canonizer {
+  max_paths: Size,
   arranger: Arranger,
   choices: Choices,
   packer: Packer,
@@ -27,8 +36,9 @@ pub type Canonizer {
   seen: List<Seen> = [],
 }
 
-pub fn Canonizer.new() -> Canonizer {
+pub fn Canonizer.new(max_paths: Size = few_paths) -> Canonizer {
   Canonizer {
+    max_paths,
     arranger: Arranger.new(),
     choices: Choices.new(),
     packer: Packer.new(),
@@ -44,30 +54,47 @@ pub fn Canonizer.add_string(edit self, land: Position, edit output: List<u8>) {
   @drawn.clear()
   @drawn.extend(@packer.packed())
   start = output.size
-  @add_least_string(land, edit output)
+  @add_canonical_string(land, edit output)
   @recent.put(@drawn, output[start..])
 }
 
-fn Canonizer.add_least_string(edit self, land: Position, edit output: List<u8>) {
+fn Canonizer.add_canonical_string(edit self, land: Position, edit output: List<u8>) {
   @arranger.prepare(land)
-  @try_paths(land, max_strings: few_strings)
-  if @seen.size > few_strings {
-    @arranger.sharpen(land)
-    @try_paths(land, max_strings: none)
-  }
+  @pack_first_path(land)
+  if @try_paths(land, max_strings: few_strings) { return output.extend(@least_string()) }
 
-  least = @seen.min_by(each => @strings[each.start..each.end]) else panic("there's always a path")
-  output.extend(@strings[least.start..least.end])
+  @arranger.sharpen(land)
+  @pack_first_path(land)
+  if @try_paths(land, max_strings: none) { return output.extend(@least_string()) }
+
+  standard = pieces.redrawn(land, @arranger.prints)
+  @arranger.prepare(standard)
+  @pack_first_path(standard)
+  output.extend(@packer.packed())
 }
 
-// Fills `seen` with the strings of all the land's arrangements, but stops once it has too many.
-fn Canonizer.try_paths(edit self, land: Position, max_strings: Size?) {
+fn Canonizer.least_string(self) -> [u8] {
+  least = @seen.min_by(each => @strings[each.start..each.end]) else panic("there's always a path")
+  @strings[least.start..least.end]
+}
+
+fn Canonizer.pack_first_path(edit self, land: Position) {
   @choices.restart()
+  @pack_path(land)
+}
+
+fn Canonizer.pack_path(edit self, land: Position) {
+  @arranger.arrange(land, edit @choices)
+  @packer.pack(@arranger.arranged)
+}
+
+// Goes on from the first path, and fills `seen` with the strings of all the land's arrangements.
+// Returns false as soon as it's clear that there are too many strings or paths.
+fn Canonizer.try_paths(edit self, land: Position, max_strings: Size?) -> Bool {
   @strings.clear()
   @seen.clear()
+  var begun = 1
   loop {
-    @arranger.arrange(land, edit @choices)
-    @packer.pack(@arranger.arranged)
     packed = @packer.packed()
     var depth = @choices.length()
     if @seen.first_where(each => @strings[each.start..each.end] == packed) is some(same) {
@@ -76,10 +103,15 @@ fn Canonizer.try_paths(edit self, land: Position, max_strings: Size?) {
       start = @strings.size
       @strings.extend(packed)
       @seen.push(Seen { start, end: @strings.size, common_choices: depth })
-      if max_strings is some(most) and @seen.size > most { return }
+      if max_strings is some(most) and @seen.size > most { return false }
     }
 
-    common = @choices.advance(depth) else break
+    common = @choices.advance(depth) else return true
     for edit each in @seen { each.common_choices = min(each.common_choices, common) }
+
+    // None of the ties that are left is in a branch that could be skipped.
+    begun += 1
+    if begun + @choices.untried() > @max_paths { return false }
+    @pack_path(land)
   }
 }

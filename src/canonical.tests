@@ -1,12 +1,13 @@
 import random
+import ./branches
 import ./model
 import ./packing
 import ./quick/large_lands
 import ./rules { Group }
 import ./samples
 
-fn string_of(land: Position) -> List<u8> {
-  var canonizer = Canonizer.new(), output = List<u8>()
+fn string_of(land: Position, max_paths: Size = few_paths) -> List<u8> {
+  var canonizer = Canonizer.new(max_paths), output = List<u8>()
   canonizer.add_string(land, edit output)
   output
 }
@@ -167,13 +168,14 @@ fn branching_land(edit rng: random.Rng) -> Position {
 }
 
 test "branches that differ far from the middle aren't tried in every order" (seed: u64) {
-  var rng = random.new(seed), canonizer = Canonizer.new(), output = List<u8>()
+  // With no real limit on paths, it's sharpening that has to keep the strings few.
+  var rng = random.new(seed), canonizer = Canonizer.new(1 << 20), output = List<u8>()
   land = branching_land(edit rng)
   canonizer.add_string(land, edit output)
 
   // There are 5,040 orders. Each branch may still have two ways round.
   expect canonizer.seen.size <= 1 << 7
-  expect string_of(redrawn(land, edit rng)) == output
+  expect string_of(redrawn(land, edit rng), 1 << 20) == output
 }
 
 // Any order of work that multiplies the copies' ties runs out of time here.
@@ -183,5 +185,61 @@ test "thirty copies of small drawings soon get one string, however they lie" (se
   for layout in samples.Layout.all {
     land = samples.many_copies(seed, 30, layout)
     expect string_of(redrawn(land, edit rng)) == string_of(land)
+  }
+}
+
+// A land that was over the limit in one drawing and under it in another would get two strings.
+test "a land has one string, whatever the limit on paths" (seed: u64, layout: samples.Layout) {
+  var rng = random.new(seed)
+  game = samples.random_game(seed, max_free: rng.below(24))
+  few_copies = samples.many_copies(seed, rng.between(2, 4), layout)
+  for land in samples.lands(samples.of_game(game)) + [few_copies] {
+    for max_paths in [1, 2, 3, 5, 8, 13, 21, 34, 55] {
+      expect string_of(redrawn(land, edit rng), max_paths) == string_of(land, max_paths)
+    }
+  }
+}
+
+test "a land that's redrawn in the standard way is the same land" (
+  seed: u64,
+  layout: samples.Layout,
+) {
+  var arranger = Arranger.new()
+  game = samples.random_game(seed, max_free: 20)
+  for land in samples.lands(samples.of_game(game)) + [samples.many_copies(seed, 8, layout)] {
+    arranger.prepare(land)
+    standard = pieces.redrawn(land, arranger.prints)
+    expect standard.is_tidy() and standard.free == land.free
+    expect sorted_regions(standard, dot => dot) == sorted_regions(land, dot => dot)
+  }
+}
+
+// The two rings look alike from every dot, and differ in which of their dots share a region.
+test "a land's string says how many copies it has of each drawing" {
+  var rng = random.new(1), strings = Set<List<u8>>()
+  for odd_ones in 0..=12 {
+    var regions: List<model.Region> = [[]]
+    for index in 0..12 {
+      regions[0].push(List.filled_by(6, at => 6 * index + at))
+      pairs = if index < odd_ones { [(0, 1), (2, 5), (3, 4)] } else { [(0, 1), (2, 3), (4, 5)] }
+      for (a, b) in pairs { regions.push([[6 * index + a, 6 * index + b]]) }
+    }
+
+    land = samples.of_regions(regions, List.filled(72, 1))
+    expect string_of(redrawn(land, edit rng)) == string_of(land)
+    strings.add(string_of(land))
+  }
+
+  expect strings.size == 13
+}
+
+// The searches only compare neighbors. The boundary that each of two orders starts at may be apart.
+test "copies of a boundary stay side by side in a land that's redrawn" (seed: u64) {
+  land = packing.unpack(string_of(samples.many_copies(seed, 20, :side_by_side)))
+  for index, region in samples.regions(land) {
+    if region.size < 20 { continue }
+    var shapes = region.map(dots => branches.shape(land, index, dots.map(dot => Size(dot))))
+    shapes.dedup()
+    expect shapes.size <= Set.of(shapes).size + 2
   }
 }

@@ -149,8 +149,9 @@ pub fn sums_of(positions: [Position], ending: Ending = :normal) -> Set<List<List
   Set.of(List.filled_by(sums.list.size, index => sums.lands(index).map(land => land.list())))
 }
 
-// Returns a small drawing, whose outside is its first boundary. Half are rings of dots that all look
-// alike from nearby, with a region behind each few of them, since random play seldom makes those.
+// Returns a small drawing, whose outside is its first boundary. Half are rings of dots that all
+// look alike from nearby, with a region behind each few of them, since random play seldom makes
+// those.
 fn small_drawing(edit rng: random.Rng) -> Position {
   if rng.chance(0.5) {
     game = random_game(u64(rng.below(1 << 32)), max_free: 10)

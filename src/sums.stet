@@ -1,5 +1,5 @@
 // A list of different positions, each held as a sum: its lands' canonical strings, and a Nim heap.
-import ./canonical { Canonizer }
+import ./canonical { Canonizer, few_paths }
 import ./hashing { hash_bytes }
 import ./position { Position, refill }
 import ./rules { Ending }
@@ -101,8 +101,13 @@ pub type Collector {
   is_counted: List<Bool> = [],
 }
 
-pub fn Collector.new(ending: Ending = :normal) -> Collector {
-  Collector { ending, simplifier: Simplifier.new(), canonizer: Canonizer.new(), by_hash: Map() }
+pub fn Collector.new(ending: Ending = :normal, max_paths: Size = few_paths) -> Collector {
+  Collector {
+    ending,
+    simplifier: Simplifier.new(),
+    canonizer: Canonizer.new(max_paths),
+    by_hash: Map(),
+  }
 }
 
 pub fn Collector.start(edit self, edit sums: Sums) {
