@@ -61,3 +61,23 @@ test "copies that differ a little are each tried" (seed: u64) {
   expected = samples.to_game(land, 3).successors().map(samples.of_game)
   expect samples.sums_of(successors(land)) == samples.sums_of(expected)
 }
+
+fn empty_loops(position: Position) -> Int {
+  samples.regions(position).count(region => region.flatten() is [dot] and position.free[dot] > 50)
+}
+
+test "of all the empty loops at a dot, only one is played in" (seed: u64, loops: u8) {
+  game = samples.random_game(seed, max_free: 12)
+  var lands = samples.lands(samples.of_game(game))
+  for edit land in lands {
+    dot = land.places[0]
+    land.free[dot] = 100
+    for _ in 0..2 + loops % 40 {
+      land.add_boundary([dot])
+      land.end_region()
+    }
+
+    start = samples.arranged(land)
+    expect successors(start).count(next => empty_loops(next) < empty_loops(start)) == 1
+  }
+}
