@@ -20,10 +20,11 @@ pub type Mover {
 pub fn Mover.new(new_dot: Capacity) -> Mover { Mover { new_dot_free: new_dot - 2 } }
 
 // Calls visit with the position after each move, before it's simplified. A move is left out only if
-// another is the same but for which of some interchangeable boundaries it uses.
+// another is the same but for which of some interchangeable boundaries or regions it uses.
 pub fn Mover.each_successor(edit self, land: Position, visit: fn(Position)) {
   land.find_homes(edit @homes)
   for region in 0..land.region_count() {
+    if is_repeat(land, region) { continue }
     @find_kinds(land, region)
 
     // The other regions are the same after each move, so they're copied once.
@@ -42,6 +43,17 @@ pub fn Mover.each_successor(edit self, land: Position, visit: fn(Position)) {
       }
     }
   }
+}
+
+// Loops at a dot of high capacity leave many regions with the same boundary, and so the same moves.
+fn is_repeat(land: Position, region: Int) -> Bool {
+  has_one_boundary(land, region) and any earlier in 0..region {
+    has_one_boundary(land, earlier) and land.region(earlier) == land.region(region)
+  }
+}
+
+fn has_one_boundary(land: Position, region: Int) -> Bool {
+  land.boundary_limit(region) - land.first_boundary(region) == 1
 }
 
 // A curve between two boundaries makes them one: round the first, along the curve, round the second

@@ -11,12 +11,13 @@ fn shapes_after(shape: Str, free: Str) -> Text {
 }
 
 test shapes_after {
-  "a", "1"      => ""
-  "a", "2"      => "ab|aab"
-  "a.b", "11"   => "aacbbc"
-  "a.b", "21"   => "ac|aac.b ac.b|aac aacbbc"
-  "abac", "111" => "abd|bacad abacd|cad bad|acabd bacd|cabd acd|cabad"
-  "ab|ab", "11" => "ab|abc|bac ab|abc|bac"
+  "a", "1"       => ""
+  "a", "2"       => "ab|aab"
+  "a.b", "11"    => "aacbbc"
+  "a.b", "21"    => "ac|aac.b ac.b|aac aacbbc"
+  "abac", "111"  => "abd|bacad abacd|cad bad|acabd bacd|cabd acd|cabad"
+  "ab|ab", "11"  => "ab|abc|bac"
+  "ab|a.b", "11" => "a.b|abc|bac ab|aacbbc"
 }
 
 test "a move uses two connections, and the new dot has what its curve leaves" {
