@@ -36,4 +36,5 @@
 - With `--misere`, `The last curve loses.` comes before the winner. `--all` gives one winning move for each different `Packed` line that one leads to. If no move is left, `No move is left.` takes the place of the moves.
 - With `--misere`, `--value` gives `Misere value: N`, of the whole position. N is 1 if no move is left, and otherwise the least whole number that isn't the misère value of a position one move away.
 - With `--misere`, each start from `1x3` to `9x3` takes under ten seconds on four cores.
+- `64`, `65`, `70`, `64 1 --all`, `50 --misere` and `1000 --new-dot 2` each take under ten seconds on four cores.
 - `--table` takes from 1 to 4096 MiB, since the table's offsets have 32 bits.

@@ -11,7 +11,7 @@ import ./arranging { Arranger, Choices }
 import ./packing { Packer }
 import ./pieces
 import ./position { Position }
-import ./recent { Recent }
+import ./recent { Recent, Settled }
 
 // A string that has come up, as a range of `strings`, and how many choices its path has in common
 // with the current one.
@@ -25,12 +25,16 @@ const few_strings = 16
 // drawn, too. Its string may depend on the limit, so only those made under one limit are compared.
 pub const few_paths = 64
 
+// With fewer candidates than this to try, a land isn't worth a place in `settled`.
+const many_ties = 8
+
 pub type Canonizer {
   max_paths: Size,
   arranger: Arranger,
   choices: Choices,
   packer: Packer,
   recent: Recent,
+  settled: Settled,
   drawn: List<u8> = [],
   strings: List<u8> = [],
   seen: List<Seen> = [],
@@ -43,6 +47,7 @@ pub fn Canonizer.new(max_paths: Size = few_paths) -> Canonizer {
     choices: Choices.new(),
     packer: Packer.new(),
     recent: Recent.new(),
+    settled: Settled.new(),
   }
 }
 
@@ -61,6 +66,17 @@ pub fn Canonizer.add_string(edit self, land: Position, edit output: List<u8>) {
 fn Canonizer.add_canonical_string(edit self, land: Position, edit output: List<u8>) {
   @arranger.prepare(land)
   @pack_first_path(land)
+  if @choices.untried() < many_ties { return @settle_ties(land, edit output) }
+  if @settled.get(@packer.packed()) is some(canonical) { return output.extend(canonical) }
+
+  first = copy @packer.packed()
+  start = output.size
+  @settle_ties(land, edit output)
+  @settled.put(first, output[start..])
+}
+
+// Goes on from the first path, and appends the canonical string.
+fn Canonizer.settle_ties(edit self, land: Position, edit output: List<u8>) {
   if @try_paths(land, max_strings: few_strings) { return output.extend(@least_string()) }
 
   @arranger.sharpen(land)

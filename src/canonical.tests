@@ -1,6 +1,7 @@
 import random
 import ./branches
 import ./model
+import ./moves { Mover }
 import ./packing
 import ./quick/large_lands
 import ./rules { Group }
@@ -242,4 +243,32 @@ test "copies of a boundary stay side by side in a land that's redrawn" (seed: u6
     shapes.dedup()
     expect shapes.size <= Set.of(shapes).size + 2
   }
+}
+
+test "a land with many ties gets the same string when it comes up again" (seed: u64) {
+  var rng = random.new(seed), canonizer = Canonizer.new()
+  lands = samples.Layout.all.map(layout => samples.many_copies(seed, 6, layout))
+  for land in lands + lands.map(each => redrawn(each, edit rng)) + lands {
+    var output = List<u8>()
+    canonizer.add_string(land, edit output)
+    expect output == string_of(land)
+  }
+}
+
+test "the ties that a move in each of many loops leaves are settled only once" {
+  var regions = List<model.Region>(), free: List<Size> = [40]
+  for dot in 1..=12 {
+    regions.append([[[0, dot]], [[0, dot]]])
+    free.push(1)
+  }
+
+  var canonizer = Canonizer.new(), mover = Mover.new(3), output = List<u8>(), searches = 0
+  mover.each_successor(samples.of_regions(regions, free), next => {
+    canonizer.seen.clear()
+    canonizer.add_string(samples.lands(next)[0], edit output)
+    searches += Int(not canonizer.seen.is_empty())
+  })
+
+  // A curve in a loop either joins its two dots, or is another loop.
+  expect searches == 2
 }

@@ -1,15 +1,15 @@
-// A small cache from a land's string as it was drawn to its canonical string. The search makes the
-// same small lands over and over, and packing one is much quicker than arranging it.
-//
-// A slot has the sizes of the two strings, and then the strings. A newer pair replaces an older
-// one.
+// Two small caches from some string of a land to its canonical string.
 import ./hashing { hash_bytes }
 
 const slot_size = 32
 const min_slots = 16
 const max_slots = 1 << 15
 
-// It starts small, since only the plain search gives it much to keep.
+// This one goes by the string of a land as it was drawn. The search makes the same small lands over
+// and over, and packing one is much quicker than arranging it.
+//
+// A slot has the sizes of the two strings, and then the strings. A newer pair replaces an older
+// one. It starts small, since only the plain search gives it much to keep.
 pub type Recent { slots: List<u8>, puts: Size = 0 }
 
 pub fn Recent.new() -> Recent { Recent { slots: List.filled(min_slots * slot_size, 0) } }
@@ -43,3 +43,20 @@ pub fn Recent.put(edit self, drawn: [u8], canonical: [u8]) {
 fn Recent.slot_count(self) -> Int { @slots.size / slot_size }
 
 fn Recent.slot_of(self, drawn: [u8]) -> Int { Int(hash_bytes(drawn).mul_high(u64(@slot_count()))) }
+
+const max_settled_bytes = 1 << 20
+
+// This one is for lands with many ties, of any size. A move in each of n copies of a loop leads to
+// n drawings of one land, which nearly always have the same first arrangement. So it goes by that
+// string, and their ties are settled only once. When it's full, it starts again.
+pub type Settled { by_first: Map<List<u8>, List<u8>> = Map(), bytes: Size = 0 }
+
+pub fn Settled.new() -> Settled { Settled {} }
+
+pub fn Settled.get(self, first: [u8]) -> [u8]? { (try @by_first.get(first))[..] }
+
+pub fn Settled.put(edit self, take first: List<u8>, canonical: [u8]) {
+  if @bytes > max_settled_bytes { self = Settled {} }
+  @bytes += first.size + canonical.size
+  @by_first[first] = canonical.list()
+}

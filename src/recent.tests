@@ -33,3 +33,20 @@ test "a string isn't taken for one that begins with it" {
   recent.put(kept, "first")
   expect recent.get(other) is none
 }
+
+test "a settled pair can be long, and is found by its whole first string" {
+  var settled = Settled.new()
+  first = "a".repeat(1000)
+  settled.put(copy first.bytes, "canonical")
+  expect settled.get(first)?.utf8() == "canonical"
+  expect settled.get(first[1..]) is none
+}
+
+test "settled pairs are forgotten once they fill their room" {
+  var settled = Settled.new()
+  for number in 0..3000 {
+    settled.put(concat(["{number}"]), "x".repeat(1000))
+    expect settled.get("{number}") is not none
+    expect settled.by_first.size <= max_settled_bytes / 1000 + 1
+  }
+}
