@@ -158,6 +158,25 @@ test "bad starting rules are refused" with scenarios {
   })
 }
 
+test "a game of too many dots is refused" with scenarios {
+  with_tool(() => {
+    too_many = refusal("a game can start with at most 1,000,000 dots")
+    expect run_command("999999x0 2x3") == too_many
+    expect run_command("1000001x0") == too_many
+    expect run_command("4294967295x3") == too_many
+    expect run_command("4294967295x0 1") == too_many
+  })
+}
+
+test "too many dots are refused after other bad rules, and before a bad move" with scenarios {
+  with_tool(() => {
+    expect run_command("1000001x0 3x") == run_command("3x")
+    expect run_command("1000001x0 --new-dot 4") == run_command("3 --new-dot 4")
+    expect run_command("1000001x0 --new-dot 1") == run_command("3 --new-dot 1")
+    expect run_command("1000001x0 -p nonsense") == run_command("1000002x0")
+  })
+}
+
 // The first is README.md's example.
 test "a misère game is solved from its start" with scenarios {
   with_tool(() => {

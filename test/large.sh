@@ -31,6 +31,16 @@ done
 # Dead dots change only the numbers of the others.
 "$PROGRAM" 100000x0 3x3 | grep -qx 'Winning move: 100001-100001/100002'
 
+# A game can have a million dots, and one with more is refused before they take any memory.
+"$PROGRAM" 999997x0 3x3 | grep -qx 'Winning move: 999998-999998/999999'
+for dots in '999998x0 3x3' 100000000x3 4294967295x3; do
+  code=0
+  timeout 2 "$PROGRAM" $dots > out 2> err || code=$?
+  test "$code" = 2
+  test ! -s out
+  grep -qx 'curves: a game can start with at most 1,000,000 dots' err
+done
+
 # A misère game that needs more than 1 MiB of records has the same winner when it has to forget.
 "$PROGRAM" 6x4 --misere --stats > out
 test "$(table_bytes)" -gt 1048576
