@@ -5,7 +5,7 @@
 // walk along the edge of a region, with the region on your left.
 part proofs/board
 
-import ./rules { Capacity, Rules }
+import ./rules { Capacity, Rules, dot_count }
 
 pub type Dot { pub readonly capacity: Capacity, pub readonly ends: Size }
   // No dot ever exceeds its capacity.
@@ -66,6 +66,8 @@ pub table Illegal   | message: Str {
 }
 
 pub fn Board.new(rules: Rules) -> Board {
+  claim result.dots.size == dot_count(rules.groups) and result.dots.size <= 1_000_000
+
   dots = rules.groups.flat_map(group => {
     List.filled(group.count, Dot { capacity: group.capacity, ends: 0 })
   })

@@ -9,10 +9,17 @@ pub type Ending = normal | misere
 // Some starting dots of one capacity.
 pub data Group { count: u32, capacity: Capacity }
 
+pub const max_dots = 1_000_000
+
+pub spec fn dot_count(groups: [Group]) -> Int { groups.sum(group => Int(group.count)) }
+
 pub type Rules { pub readonly groups: List<Group>, pub readonly new_dot: Capacity }
   // A new dot has room for the two halves of its own curve, and gives back fewer free connections
   // than the two that the curve took.
   claim @new_dot >= 2 and @new_dot - 2 < 2
+
+  // A board is made only from Rules, so no command line can make one that fills the memory.
+  claim dot_count(@groups) <= max_dots
 
 pub table BadRules | message: Str {
   endless          | "play could go on forever, since a new dot of capacity 4 or more can be joined to itself"
