@@ -20,7 +20,8 @@
 - New dots have a capacity of 3, or of 2 if `--new-dot` says so. More is always refused, even if the starting dots allow no first move.
 - The last curve wins, unless `--misere` is given. Then it loses, and a player whose turn comes with no move left has won.
 - The table has 64 MiB by default. A full table forgets positions, which costs time and never changes who wins.
-- Nothing but the table has a memory limit, and no size of game is refused. Dots of capacities 1 to 18 take 150 MB for the moves along the line of play, and the board takes about 140 bytes for each dot.
+- A game of more than 1,000,000 starting dots is refused at once, with the reason `a game can start with at most 1,000,000 dots`. Dots that can't be read and a bad `--new-dot` are reported first, and a bad move after.
+- Nothing but the table has a memory limit. Dots of capacities 1 to 18 take 150 MB for the moves along the line of play, and the board takes about 140 bytes for each dot.
 - A hash collision may give a huge position a second `Packed` string, and that's accepted. One boundary of 6,144 places whose capacities follow the Thue-Morse sequence gets a string that depends on where it starts. No winner changes.
 - With 30 copies of a small drawing on the board, the `Packed` line comes within a second, however long the winner then takes.
 - Any one winning move may be named, so the table's size or tuning the search can change it. The list from `--all` doesn't depend on the search.

@@ -18,20 +18,31 @@ pub type Rules { pub readonly groups: List<Group>, pub readonly new_dot: Capacit
   // than the two that the curve took.
   claim @new_dot >= 2 and @new_dot - 2 < 2
 
-  // A board is made only from Rules, so no command line can make one that fills the memory.
+  // A board is made only from Rules, so none starts with enough dots to fill the memory.
   claim dot_count(@groups) <= max_dots
 
 pub table BadRules | message: Str {
   endless          | "play could go on forever, since a new dot of capacity 4 or more can be joined to itself"
   overfull         | "a new dot needs a capacity of at least 2, for the curve that it's on"
+  too_many_dots    | "a game can start with at most 1,000,000 dots"
 }
 
 pub fn Rules.new(take groups: List<Group>, new_dot: Capacity) -> Rules fails BadRules {
-  claim if new_dot >= 4 { fails :endless } else if new_dot < 2 { fails :overfull } else { succeeds }
+  claim if new_dot >= 4 {
+    fails :endless
+  } else if new_dot < 2 {
+    fails :overfull
+  } else if dot_count(old groups) > max_dots {
+    fails :too_many_dots
+  } else {
+    succeeds
+  }
+
   claim if succeeds { result.groups == old groups and result.new_dot == new_dot }
 
   if new_dot > 3 { fail :endless }
   if new_dot < 2 { fail :overfull }
+  if groups.sum(group => i128(group.count)) > max_dots { fail :too_many_dots }
   Rules { groups, new_dot }
 }
 

@@ -17,3 +17,16 @@ test "a new dot has capacity 2 or 3" {
   expect Rules.new([], each(2, 3)) succeeds
   expect Rules.new([], each(4, 5, 4_294_967_295)) fails :endless
 }
+
+test "a game starts with at most a million dots, of any capacity and in any groups" (first: u32) {
+  count = first % 1_000_001
+  groups: List<Group> = [
+    Group { count, capacity: 0 },
+    Group { count: 1_000_000 - count, capacity: 3 },
+  ]
+  expect Rules.new(groups, 3) succeeds
+  expect Rules.new(
+    groups + [Group { count: each(1, u32.max_value()), capacity: 0 }],
+    3,
+  ) fails :too_many_dots
+}
