@@ -1,8 +1,5 @@
 # Notes
 
-## Open questions about the spec
-- **Is it all right that `--short` sometimes keeps place numbers?** Its ticket asks for dots alone, but `--play` reads bare dots as the lowest legal places, and those can lose. In `3 4 -p 2-2/1`, `2.2-2.2` wins, and `2-2` means `2.1-2.1`, which loses. Rule 5 outranks the ticket, so a move is written in full where its dots alone would lead to a different `Packed` line. That includes a different position that happens to win too: it isn't the same move, `--all` would list one win twice and leave another out, and finding out could take another search and change `--stats`.
-
 ## Rules that must always hold
 1. No dot ever has more curve ends than its capacity.
 2. Every move joins two places on the boundary of one region, so curves never cross.
@@ -29,7 +26,7 @@
 - The page is treated as a sphere, which gives the same game, so no region is marked as the outside.
 - A place keeps its number as the game goes on. When a curve divides it, the half that a walk reaches first keeps the number.
 - If a bare dot has several places to choose from and none is legal, the reason is `no choice of places makes that move legal`. A move with nothing to choose is refused for its own reason. An unknown dot or place, or text that can't be read, is reported first, wherever it is in the move.
-- `--short` writes a winning move by its dots alone whenever `--play` would read that as a move to the same `Packed` line, even by other places. Otherwise both ends are written as they are without `--short`. No other line changes, not even that of `--stats`.
+- `--short` writes a winning move by its dots alone whenever `--play` would read that as a move to the same `Packed` line, even by other places. Otherwise both ends are written as they are without `--short`, even if the bare move would happen to win too. No other line changes, not even that of `--stats`.
 - Dead boundaries are left on a winning move's right.
 - `--stats` adds up what all the workers searched. If the plain search took over, it counts only that.
 - `Packed` doesn't say what `--new-dot` is, so `3` has the same string under either rule, though its winner differs.
