@@ -20,7 +20,7 @@
 - A game of more than 1,000,000 starting dots is refused at once, with the reason `a game can start with at most 1,000,000 dots`. Dots that can't be read and a bad `--new-dot` are reported first, and a bad move after.
 - Nothing but the table has a memory limit. Dots of capacities 1 to 18 take 150 MB for the moves along the line of play, and the board takes about 140 bytes for each dot.
 - A hash collision may give a huge position a second `Packed` string, and that's accepted. One boundary of 6,144 places whose capacities follow the Thue-Morse sequence gets a string that depends on where it starts. No winner changes.
-- With 30 copies of a small drawing on the board, the `Packed` line comes within a second, however long the winner then takes.
+- For a board that's made of 30 copies of a small drawing, the `Packed` line comes within a second, however long the winner then takes.
 - Any one winning move may be named, so the table's size or tuning the search can change it. The list from `--all` doesn't depend on the search.
 - A capacity or a count is a whole number below 2^32. Zero is allowed: a dot of capacity 0 is dead, and a game with no move is lost by the player to move, or with `--misere` won.
 - The page is treated as a sphere, which gives the same game, so no region is marked as the outside.
