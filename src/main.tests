@@ -138,6 +138,8 @@ test "a bad move is refused, with its number" with scenarios {
   with_tool(() => {
     expect run_command("3 -p 1-1 -p 1.1-1.1")
       == refusal("move 2, 1.1-1.1: a dot would have more curve ends than its capacity")
+    expect run_command("2 3 -p 1-2 -p 1-1")
+      == refusal("move 2, 1-1: a dot would have more curve ends than its capacity")
     expect run_command("3x3 -p 1-1/2 -p 2-3")
       == refusal("move 2, 2-3: those places aren't in one region, so the curve would cross another")
     expect run_command("3 -p 1-2") == refusal("move 1, 1-2: there's no such dot")
@@ -431,7 +433,16 @@ test "--short keeps the dots after /" with scenarios {
 test "--short keeps the place numbers of a move whose dots alone would lose" with scenarios {
   with_tool(() => {
     game = "3 4 -p 2-2/1"
-    expect verdict("{game} --short") == "Player 2 is to move, and wins.\nWinning move: 2.2-2.2"
+    expect output("{game} --short") == """
+      Region 1: (2.1 3.2)
+      Region 2: (1) (3.1 2.2)
+      Free connections: 1=3 2=2 3=1
+      Packed: 2ab5941a
+      Player 2 is to move, and wins.
+      Winning move: 2.2-2.2
+
+      """
+
     expect verdict("{game} -p 2.2-2.2") == "Player 1 is to move, and player 2 wins."
     expect verdict("{game} -p 2-2").starts_with("Player 1 is to move, and wins.")
     expect verdict("2x4 -p 2-2/1 --misere --all --short").ends_with("Winning moves: 2.2-2.2")
@@ -468,6 +479,63 @@ test "a game is followed and advised by dots alone" with scenarios {
       Packed: d2b3a449
       Player 1 is to move, and wins.
       Winning moves: 4-3 3-3 2-2 2-5 2-4 5-4
+
+      """
+  })
+}
+
+test "each dot can have its own capacity, even 0" with scenarios {
+  with_tool(() => {
+    expect output("0 1 2 4 --all --value") == """
+      Region 1: (1) (2) (3) (4)
+      Free connections: 1=0 2=1 3=2 4=4
+      Packed: bd4401
+      Player 1 is to move, and wins.
+      Winning moves: 2-4 3-3/4 4-4 4-4/3
+      Sprague-Grundy value: 2
+
+      """
+  })
+}
+
+test "new dots of capacity 2 are dead from the start" with scenarios {
+  with_tool(() => {
+    expect output("4x1 4 --new-dot 2 -p 5-5/1,2 --value") == """
+      Region 1: (3) (4) (5.1 6.2)
+      Region 2: (1) (2) (6.1 5.2)
+      Free connections: 1=1 2=1 3=1 4=1 5=2 6=0
+      Packed: 72adf236
+      Player 2 is to move, and wins.
+      Winning move: 5.1-5.1
+      Sprague-Grundy value: 3
+
+      """
+  })
+}
+
+test "a board with four copies of a drawing is packed and solved" with scenarios {
+  with_tool(() => {
+    moves = [
+      "2-3 1-2 1-3 1-13",
+      "5-6 4-5 4-6 4-17",
+      "8-9 7-8 7-9 7-21",
+      "11-12 10-11 10-12 10-25",
+    ].join(" ").replace(" ", " -p ")
+
+    expect output("12x3 -p {moves} --value") == """
+      Region 1: (3.1 15.2 1.2 14.1 2.2 13.1) (6.1 19.2 4.2 18.1 5.2 17.1) (9.1 23.2 7.2 22.1 8.2 21.1) (12.1 27.2 10.2 26.1 11.2 25.1)
+      Region 2: (13.2 16.2 1.3 15.1 3.2)
+      Region 3: (1.1 16.1 13.3 2.1 14.2)
+      Region 4: (17.2 20.2 4.3 19.1 6.2)
+      Region 5: (4.1 20.1 17.3 5.1 18.2)
+      Region 6: (21.2 24.2 7.3 23.1 9.2)
+      Region 7: (7.1 24.1 21.3 8.1 22.2)
+      Region 8: (25.2 28.2 10.3 27.1 12.2)
+      Region 9: (10.1 28.1 25.3 11.1 26.2)
+      Free connections: 1=0 2=1 3=1 4=0 5=1 6=1 7=0 8=1 9=1 10=0 11=1 12=1 13=0 14=1 15=1 16=1 17=0 18=1 19=1 20=1 21=0 22=1 23=1 24=1 25=0 26=1 27=1 28=1
+      Packed: 1842b64d6c9bd836b1ed0e067771149d3ceea5597a25775aa92bdcb100
+      Player 1 is to move, and player 2 wins.
+      Sprague-Grundy value: 0
 
       """
   })
