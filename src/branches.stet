@@ -27,7 +27,7 @@ pub fn shape(position: Position, region: Int, boundary: [Size]) -> Shape {
   }
 
   // The marker's land comes first, and the other branches fall away from it.
-  var simplifier = Simplifier.new(), canonizer = Canonizer.new(), string = List<u8>()
+  var simplifier = Simplifier.new(), canonizer = Canonizer.new(:search), string = List<u8>()
   simplifier.each_land(marked, land => {
     if string.is_empty() { canonizer.add_string(land, edit string) }
   })

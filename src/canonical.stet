@@ -21,9 +21,15 @@ data Seen { start: Size, end: Size, common_choices: Size }
 // it's drawn.
 const few_strings = 16
 
-// Past this many paths, it's cheaper to redraw a land. It has the same number of them however it's
-// drawn, too. Its string may depend on the limit, so only those made under one limit are compared.
-pub const few_paths = 64
+// What a string is for. A land with more than `max_paths` paths is ordered in a cheaper way, which
+// gives another string. So compare only strings that were made for the same purpose.
+//
+// The searches' limit is tuned for speed. People keep the strings on the `Packed` line, so theirs
+// has to stay as it is. Only boards with many copies of a drawing pass it.
+pub table Purpose | max_paths: Size {
+  search          | 64
+  packed_line     | 1024
+}
 
 // With fewer candidates than this to try, a land isn't worth a place in `settled`.
 const many_ties = 8
@@ -40,9 +46,9 @@ pub type Canonizer {
   seen: List<Seen> = [],
 }
 
-pub fn Canonizer.new(max_paths: Size = few_paths) -> Canonizer {
+pub fn Canonizer.new(purpose: Purpose) -> Canonizer {
   Canonizer {
-    max_paths,
+    max_paths: purpose.max_paths,
     arranger: Arranger.new(),
     choices: Choices.new(),
     packer: Packer.new(),

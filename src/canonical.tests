@@ -7,8 +7,8 @@ import ./quick/large_lands
 import ./rules { Group }
 import ./samples
 
-fn string_of(land: Position, max_paths: Size = few_paths) -> List<u8> {
-  var canonizer = Canonizer.new(max_paths), output = List<u8>()
+fn string_of(land: Position, max_paths: Size = Purpose.search.max_paths) -> List<u8> {
+  var canonizer = Canonizer { ..Canonizer.new(:search), max_paths }, output = List<u8>()
   canonizer.add_string(land, edit output)
   output
 }
@@ -124,7 +124,7 @@ test "thirteen equal loops don't take 13! tries" {
 }
 
 test "a land that comes up again gets the same string" (seeds: [u64; 4]) {
-  var canonizer = Canonizer.new()
+  var canonizer = Canonizer.new(:search)
   lands = seeds.flat_map(seed => samples.lands(samples.of_game(samples.random_game(seed, 10))))
   for land in lands + lands {
     var output = List<u8>()
@@ -170,7 +170,8 @@ fn branching_land(edit rng: random.Rng) -> Position {
 
 test "branches that differ far from the middle aren't tried in every order" (seed: u64) {
   // With no real limit on paths, it's sharpening that has to keep the strings few.
-  var rng = random.new(seed), canonizer = Canonizer.new(1 << 20), output = List<u8>()
+  var rng = random.new(seed), output = List<u8>()
+  var canonizer = Canonizer { ..Canonizer.new(:search), max_paths: 1 << 20 }
   land = branching_land(edit rng)
   canonizer.add_string(land, edit output)
 
@@ -246,7 +247,7 @@ test "copies of a boundary stay side by side in a land that's redrawn" (seed: u6
 }
 
 test "a land with many ties gets the same string when it comes up again" (seed: u64) {
-  var rng = random.new(seed), canonizer = Canonizer.new()
+  var rng = random.new(seed), canonizer = Canonizer.new(:search)
   lands = samples.Layout.all.map(layout => samples.many_copies(seed, 6, layout))
   for land in lands + lands.map(each => redrawn(each, edit rng)) + lands {
     var output = List<u8>()
@@ -262,7 +263,7 @@ test "the ties that a move in each of many loops leaves are settled only once" {
     free.push(1)
   }
 
-  var canonizer = Canonizer.new(), mover = Mover.new(3), output = List<u8>(), searches = 0
+  var canonizer = Canonizer.new(:search), mover = Mover.new(3), output = List<u8>(), searches = 0
   mover.each_successor(samples.of_regions(regions, free), next => {
     canonizer.seen.clear()
     canonizer.add_string(samples.lands(next)[0], edit output)

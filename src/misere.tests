@@ -3,7 +3,7 @@ import ./samples
 import ./sums { Collector }
 
 fn joined_alone(position: Position, new_dot: Int) -> Sums {
-  var sums = Sums {}, collector = Collector.new(:misere)
+  var sums = Sums {}, collector = Collector.new(:misere, :search)
   collector.add(edit sums, position, 0)
   joined(sums, Capacity(new_dot))
 }

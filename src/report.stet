@@ -8,13 +8,9 @@ import ./rules { Ending }
 import ./solver { Solver }
 import ./sums { Collector, Sums }
 
-// People keep and compare the strings that are shown, and a search's limit would change those of
-// some boards from ordinary play. This one only changes those with many copies of a drawing.
-const shown_paths = 1024
-
 // Gives the canonical string of each independent part, in hex.
 fn packed_lands(board: Board, ending: Ending) -> List<Text> {
-  var sums = Sums {}, collector = Collector.new(ending, shown_paths)
+  var sums = Sums {}, collector = Collector.new(ending, :packed_line)
   collector.add(edit sums, Position.of_board(board), 0)
   sums.lands(0).map(land => codec.hex(land))
 }

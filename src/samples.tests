@@ -137,14 +137,14 @@ pub fn copies(seed: u64, count: Int, slips: F64 = 0.0) -> Position {
 
 // Returns the land as the searches get it, in its canonical order.
 pub fn arranged(land: Position) -> Position {
-  var sums = Sums {}, collector = Collector.new()
+  var sums = Sums {}, collector = Collector.new(:normal, :search)
   collector.add(edit sums, land, 0)
   packing.unpack(sums.lands(0)[0])
 }
 
 // Returns the different simplified positions among these, each as its lands' canonical strings.
 pub fn sums_of(positions: [Position], ending: Ending = :normal) -> Set<List<List<u8>>> {
-  var sums = Sums {}, collector = Collector.new(ending)
+  var sums = Sums {}, collector = Collector.new(ending, :search)
   for position in positions { collector.add(edit sums, position, 0) }
   Set.of(List.filled_by(sums.list.size, index => sums.lands(index).map(land => land.list())))
 }

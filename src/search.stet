@@ -74,7 +74,7 @@ pub fn Solver.new(new_dot: Capacity, table_limit: Limit, ending: Ending = :norma
     new_dot,
     ending,
     mover: Mover.new(new_dot),
-    collector: Collector.new(ending),
+    collector: Collector.new(ending, :search),
     path: [Step { node: Node.new() }],
   }
 }

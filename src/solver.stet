@@ -30,7 +30,7 @@ pub fn Solver.new(new_dot: Capacity, table_limit: Limit, ending: Ending = :norma
     :misere => :plain(Box.of(search.Solver.new(new_dot, table_limit, ending)))
   }
 
-  Solver { ending, new_dot, table_limit, engine, collector: Collector.new(ending) }
+  Solver { ending, new_dot, table_limit, engine, collector: Collector.new(ending, :search) }
 }
 
 // Whether the player to move loses a position that has a Nim heap beside it.

@@ -1,5 +1,5 @@
 // A list of different positions, each held as a sum: its lands' canonical strings, and a Nim heap.
-import ./canonical { Canonizer, few_paths }
+import ./canonical { Canonizer, Purpose }
 import ./hashing { hash_bytes }
 import ./position { Position, refill }
 import ./rules { Ending }
@@ -101,11 +101,11 @@ pub type Collector {
   is_counted: List<Bool> = [],
 }
 
-pub fn Collector.new(ending: Ending = :normal, max_paths: Size = few_paths) -> Collector {
+pub fn Collector.new(ending: Ending, purpose: Purpose) -> Collector {
   Collector {
     ending,
     simplifier: Simplifier.new(),
-    canonizer: Canonizer.new(max_paths),
+    canonizer: Canonizer.new(purpose),
     by_hash: Map(),
   }
 }

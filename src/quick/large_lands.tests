@@ -54,7 +54,7 @@ pub data Folded { lands: List<List<u8>>, heap: Int }
 
 // Takes the steps that draft.stet describes, on plain lists and until none is left.
 pub fn folded(position: Position, new_dot: Int, heap: Int = 0) -> Folded {
-  var result = Folded { lands: [], heap }, canonizer = Canonizer.new()
+  var result = Folded { lands: [], heap }, canonizer = Canonizer.new(:search)
   for land in samples.lands(position) {
     var regions = samples.regions(land), free = copy land.free
     var region_counts = List.filled(free.size, 0)

@@ -4,7 +4,7 @@ import /src/samples
 import ./examples
 
 fn plain_string(land: [Cell]) -> List<u8> {
-  var canonizer = Canonizer.new(), output = List<u8>()
+  var canonizer = Canonizer.new(:search), output = List<u8>()
   canonizer.add_string(examples.position_of(land), edit output)
   output
 }
