@@ -89,7 +89,7 @@ fn Canonizer.settle_ties(edit self, land: Position, edit output: List<u8>) {
   @pack_first_path(land)
   if @try_paths(land, max_strings: none) { return output.extend(@least_string()) }
 
-  standard = pieces.redrawn(land, @arranger.prints)
+  standard = pieces.standard_drawing(land, @arranger.prints)
   @arranger.prepare(standard)
   @pack_first_path(standard)
   output.extend(@packer.packed())

@@ -15,7 +15,7 @@ fn string_of(land: Position, max_paths: Size = Purpose.search.max_paths) -> List
 
 // Returns the same land with its dots renamed, its lists shuffled, its cycles turned, and some of
 // its regions mirrored.
-fn redrawn(land: Position, edit rng: random.Rng) -> Position {
+fn scrambled(land: Position, edit rng: random.Rng) -> Position {
   var names = List.filled_by(land.free.size, dot => Size(dot)), regions = samples.regions(land)
   rng.shuffle(edit names)
   rng.shuffle(edit regions)
@@ -67,7 +67,9 @@ test "a land has one string, however it's drawn" (seed: u64, max_free: u8) {
   var rng = random.new(seed)
   game = samples.random_game(seed, max_free: Int(max_free) % 24)
   for land in samples.lands(samples.of_game(game)) {
-    for _ in 0..5 { expect string_of(redrawn(land, edit rng)) == string_of(land) }
+    for _ in 0..5 {
+      expect string_of(scrambled(land, edit rng)) == string_of(land)
+    }
   }
 }
 
@@ -86,7 +88,7 @@ test "a large land is only rearranged, and has one string" (seed: u64) {
   arranger.arrange(land, edit choices)
   expect arranger.arranged.is_tidy() and arranger.arranged.free == land.free
   expect sorted_regions(arranger.arranged, dot => dot) == sorted_regions(land, dot => dot)
-  expect string_of(redrawn(land, edit rng)) == string_of(land)
+  expect string_of(scrambled(land, edit rng)) == string_of(land)
 }
 
 // Fingerprints can't tell these lands' places apart, so the ties have to be tried.
@@ -105,7 +107,9 @@ test "a symmetric land has one string" {
 
   var rng = random.new(1)
   land = samples.parse(shape, "1".repeat(12))
-  for _ in 0..20 { expect string_of(redrawn(land, edit rng)) == string_of(land) }
+  for _ in 0..20 {
+    expect string_of(scrambled(land, edit rng)) == string_of(land)
+  }
 }
 
 test "mirroring only one of a region's boundaries makes a different land" {
@@ -117,7 +121,7 @@ test "thirteen equal loops don't take 13! tries" {
   pairs = List.filled_by(13, i => [u8(97 + 2 * i), u8(98 + 2 * i)].utf8_lossy())
   land = samples.parse("{pairs.join(".")}|{pairs.join("|")}", "1".repeat(26))
   var rng = random.new(1)
-  expect string_of(redrawn(land, edit rng)) == string_of(land)
+  expect string_of(scrambled(land, edit rng)) == string_of(land)
 
   // With the large region first, all 26 dots are open at once, and the format takes 333 bits.
   expect string_of(land).size <= 42
@@ -177,7 +181,7 @@ test "branches that differ far from the middle aren't tried in every order" (see
 
   // There are 5,040 orders. Each branch may still have two ways round.
   expect canonizer.seen.size <= 1 << 7
-  expect string_of(redrawn(land, edit rng), 1 << 20) == output
+  expect string_of(scrambled(land, edit rng), 1 << 20) == output
 }
 
 // Any order of work that multiplies the copies' ties runs out of time here.
@@ -186,7 +190,7 @@ test "thirty copies of small drawings soon get one string, however they lie" (se
   var rng = random.new(seed)
   for layout in samples.Layout.all {
     land = samples.many_copies(seed, 30, layout)
-    expect string_of(redrawn(land, edit rng)) == string_of(land)
+    expect string_of(scrambled(land, edit rng)) == string_of(land)
   }
 }
 
@@ -197,20 +201,17 @@ test "a land has one string, whatever the limit on paths" (seed: u64, layout: sa
   few_copies = samples.many_copies(seed, rng.between(2, 4), layout)
   for land in samples.lands(samples.of_game(game)) + [few_copies] {
     for max_paths in [1, 2, 3, 5, 8, 13, 21, 34, 55] {
-      expect string_of(redrawn(land, edit rng), max_paths) == string_of(land, max_paths)
+      expect string_of(scrambled(land, edit rng), max_paths) == string_of(land, max_paths)
     }
   }
 }
 
-test "a land that's redrawn in the standard way is the same land" (
-  seed: u64,
-  layout: samples.Layout,
-) {
+test "a land's standard drawing is the same land" (seed: u64, layout: samples.Layout) {
   var arranger = Arranger.new()
   game = samples.random_game(seed, max_free: 20)
   for land in samples.lands(samples.of_game(game)) + [samples.many_copies(seed, 8, layout)] {
     arranger.prepare(land)
-    standard = pieces.redrawn(land, arranger.prints)
+    standard = pieces.standard_drawing(land, arranger.prints)
     expect standard.is_tidy() and standard.free == land.free
     expect sorted_regions(standard, dot => dot) == sorted_regions(land, dot => dot)
   }
@@ -228,7 +229,7 @@ test "a land's string says how many copies it has of each drawing" {
     }
 
     land = samples.of_regions(regions, List.filled(72, 1))
-    expect string_of(redrawn(land, edit rng)) == string_of(land)
+    expect string_of(scrambled(land, edit rng)) == string_of(land)
     strings.add(string_of(land))
   }
 
@@ -236,7 +237,7 @@ test "a land's string says how many copies it has of each drawing" {
 }
 
 // The searches only compare neighbors. The boundary that each of two orders starts at may be apart.
-test "copies of a boundary stay side by side in a land that's redrawn" (seed: u64) {
+test "copies of a boundary stay side by side in a land's standard drawing" (seed: u64) {
   land = packing.unpack(string_of(samples.many_copies(seed, 20, :side_by_side)))
   for index, region in samples.regions(land) {
     if region.size < 20 { continue }
@@ -249,7 +250,7 @@ test "copies of a boundary stay side by side in a land that's redrawn" (seed: u6
 test "a land with many ties gets the same string when it comes up again" (seed: u64) {
   var rng = random.new(seed), canonizer = Canonizer.new(:search)
   lands = samples.Layout.all.map(layout => samples.many_copies(seed, 6, layout))
-  for land in lands + lands.map(each => redrawn(each, edit rng)) + lands {
+  for land in lands + lands.map(each => scrambled(each, edit rng)) + lands {
     var output = List<u8>()
     canonizer.add_string(land, edit output)
     expect output == string_of(land)

@@ -36,7 +36,7 @@ type Redrawer {
 
 // Returns the same land, drawn alike however it came, but for its dots' numbers. Copies of a
 // boundary are side by side. The fingerprints are the land's, and only narrow the ties.
-pub fn redrawn(land: Position, prints: Fingerprints) -> Position {
+pub fn standard_drawing(land: Position, prints: Fingerprints) -> Position {
   var redrawer = Redrawer.new(land, prints), walks = List<Walk>()
   redrawer.add_walks(List.filled_by(land.boundary_count(), boundary => Size(boundary)), edit walks)
 

@@ -11,7 +11,7 @@ test "a land has one hash, however it's drawn" (seed: u64, max_free: u8) {
   var rng = random.new(seed)
   for land in examples.random_lands(seed, max_free: Int(max_free) % 24).0 {
     for _ in 0..5 {
-      expect hash_of(examples.redrawn(land, edit rng)) == hash_of(land)
+      expect hash_of(examples.scrambled(land, edit rng)) == hash_of(land)
     }
   }
 }

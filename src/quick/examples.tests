@@ -60,7 +60,7 @@ pub fn plain_value(outcome: Outcome, edit solver: Solver) -> Int {
 
 // Returns the same land with its dots renamed, its lists shuffled, its cycles turned, and some of
 // its regions mirrored.
-pub fn redrawn(land: [Cell], edit rng: random.Rng) -> List<Cell> {
+pub fn scrambled(land: [Cell], edit rng: random.Rng) -> List<Cell> {
   var names = List.filled_by(64, dot => u16(dot)), other = List<Cell>()
   var regions = split_after(land, cells.ends_region)
   rng.shuffle(edit names)

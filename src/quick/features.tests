@@ -38,6 +38,6 @@ test "a land has the same features, however it's drawn" (seed: u64, max_free: u8
       continue
     }
 
-    expect features_of(examples.redrawn(land, edit rng)).rows.sorted() == features.rows.sorted()
+    expect features_of(examples.scrambled(land, edit rng)).rows.sorted() == features.rows.sorted()
   }
 }

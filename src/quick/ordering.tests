@@ -12,7 +12,7 @@ fn plain_string(land: [Cell]) -> List<u8> {
 test "a land that's put in order is the same land" (seed: u64, max_free: u8) {
   var rng = random.new(seed)
   for land in examples.random_lands(seed, max_free: Int(max_free) % 24).0 {
-    ordered = examples.in_order(examples.redrawn(land, edit rng))
+    ordered = examples.in_order(examples.scrambled(land, edit rng))
     expect plain_string(ordered) == plain_string(land)
     expect Set.of(ordered.map(dot_of)).keys().is_sorted()
   }
@@ -23,7 +23,9 @@ test "nearly every land has one order, however it's drawn" {
   for seed in 0..200 {
     for land in examples.random_lands(u64(seed), max_free: 8 + seed % 8).0 {
       tries += 1
-      misses += Int(examples.in_order(examples.redrawn(land, edit rng)) != examples.in_order(land))
+      misses += Int(
+        examples.in_order(examples.scrambled(land, edit rng)) != examples.in_order(land)
+      )
     }
   }
 
@@ -42,7 +44,7 @@ test "a symmetric land has one order" {
   var rng = random.new(1)
   land = examples.cells_of(samples.parse(shape, "1".repeat(8)))
   for _ in 0..20 {
-    expect examples.in_order(examples.redrawn(land, edit rng)) == examples.in_order(land)
+    expect examples.in_order(examples.scrambled(land, edit rng)) == examples.in_order(land)
   }
 }
 
@@ -52,6 +54,6 @@ test "a region's boundaries keep their directions among themselves" {
   shape = each("abc.def", "abc.fed", "abc.def.ghi", "abc.def.ihg", "abc.fed|ag|dh")
   land = examples.cells_of(samples.parse(shape, "123124134"))
   for _ in 0..10 {
-    expect plain_string(examples.in_order(examples.redrawn(land, edit rng))) == plain_string(land)
+    expect plain_string(examples.in_order(examples.scrambled(land, edit rng))) == plain_string(land)
   }
 }
