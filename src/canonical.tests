@@ -1,14 +1,17 @@
 import random
+import ./arranging { Arranger, Choices }
 import ./branches
 import ./model
 import ./moves { Mover }
 import ./packing
+import ./pieces
 import ./quick/large_lands
 import ./rules { Group }
 import ./samples
 
 fn string_of(land: Position, max_paths: Size = Purpose.search.max_paths) -> List<u8> {
-  var canonizer = Canonizer { ..Canonizer.new(:search), max_paths }, output = List<u8>()
+  var canonizer = Canonizer { ..Canonizer.new(:search), settler: Settler.new(max_paths) }
+  var output = List<u8>()
   canonizer.add_string(land, edit output)
   output
 }
@@ -175,12 +178,12 @@ fn branching_land(edit rng: random.Rng) -> Position {
 test "branches that differ far from the middle aren't tried in every order" (seed: u64) {
   // With no real limit on paths, it's sharpening that has to keep the strings few.
   var rng = random.new(seed), output = List<u8>()
-  var canonizer = Canonizer { ..Canonizer.new(:search), max_paths: 1 << 20 }
+  var canonizer = Canonizer { ..Canonizer.new(:search), settler: Settler.new(1 << 20) }
   land = branching_land(edit rng)
   canonizer.add_string(land, edit output)
 
   // There are 5,040 orders. Each branch may still have two ways round.
-  expect canonizer.seen.size <= 1 << 7
+  expect canonizer.settler.seen.size <= 1 << 7
   expect string_of(scrambled(land, edit rng), 1 << 20) == output
 }
 
@@ -266,9 +269,9 @@ test "the ties that a move in each of many loops leaves are settled only once" {
 
   var canonizer = Canonizer.new(:search), mover = Mover.new(3), output = List<u8>(), searches = 0
   mover.each_successor(samples.of_regions(regions, free), next => {
-    canonizer.seen.clear()
+    canonizer.settler = Settler.new(Purpose.search.max_paths)
     canonizer.add_string(samples.lands(next)[0], edit output)
-    searches += Int(not canonizer.seen.is_empty())
+    searches += Int(not canonizer.settler.seen.is_empty())
   })
 
   // A curve in a loop either joins its two dots, or is another loop.
