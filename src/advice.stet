@@ -19,7 +19,7 @@ pub fn winning_moves(board: Board, edit solver: Solver) -> List<Move> {
 }
 
 // Returns a move for each simplified position that the board leads to, and those positions.
-fn distinct_moves(board: Board, ending: Ending = :normal) -> (List<Move>, Sums) {
+fn distinct_moves(board: Board, ending: Ending) -> (List<Move>, Sums) {
   var moves = List<Move>(), sums = Sums {}, collector = Collector.new(ending, :search)
   for region in 0..board.region_count {
     each_move(board, region, move => {

@@ -9,7 +9,7 @@ fn random_board(seed: u64, max_free: Int) -> Board {
   groups = List.filled_by(rng.below(5) + 1, _ => Group { count: 1, capacity: u32(rng.below(7)) })
   var board = Board.new(Rules.new(groups, if rng.below(4) == 0 { 2 } else { 3 }))
   while board.dots.sum(dot => dot.free()) > max_free {
-    move = rng.choice(distinct_moves(board).0) else break
+    move = rng.choice(distinct_moves(board, :normal).0) else break
     board.play(move)
   }
 
@@ -19,10 +19,12 @@ fn random_board(seed: u64, max_free: Int) -> Board {
 fn game_of(position: Position, board: Board) -> Game { samples.to_game(position, board.new_dot) }
 
 fn expect_model_moves(board: Board) {
-  moves = distinct_moves(board).0
-  expected =
-    samples.sums_of(game_of(Position.of_board(board), board).successors().map(samples.of_game))
-  expect samples.sums_of(moves.map(move => position_after(board, move))) == expected
+  moves = distinct_moves(board, :normal).0
+  expected = samples.sums_of(
+    game_of(Position.of_board(board), board).successors().map(samples.of_game),
+    :normal,
+  )
+  expect samples.sums_of(moves.map(move => position_after(board, move)), :normal) == expected
   expect moves.size == expected.size
 }
 
@@ -35,14 +37,14 @@ test "untouched dots of different capacities are each tried" {
   board = Board.new(
     Rules.new([Group { count: 1, capacity }, Group { count: 1, capacity: capacity + 1 }], 3)
   )
-  curves = distinct_moves(board).0.map(move => (move.from, move.to))
+  curves = distinct_moves(board, :normal).0.map(move => (move.from, move.to))
   expect curves.sorted() == [(0, 0), (0, 1), (1, 1)]
 }
 
 test "the winning moves are those that the model says win" (seed: u64) {
   board = random_board(seed, 6)
-  var solver = Solver.new(board.new_dot, 1 << 20)
-  expected = distinct_moves(board).0
+  var solver = Solver.new(board.new_dot, 1 << 20, :normal)
+  expected = distinct_moves(board, :normal).0
     .filter(move => { game_of(position_after(board, move), board).value() == 0 })
 
   one = winning_move(board, edit solver)
@@ -52,12 +54,14 @@ test "the winning moves are those that the model says win" (seed: u64) {
 
 test "whoever follows the advice draws the last curve" (seed: u64) {
   var rng = random.new(seed), board = random_board(seed, 12)
-  var solver = Solver.new(board.new_dot, 1 << 20)
+  var solver = Solver.new(board.new_dot, 1 << 20, :normal)
   var is_winners_turn = not solver.is_lost(Position.of_board(board))
   while not game_of(Position.of_board(board), board).successors().is_empty() {
     advised = winning_move(board, edit solver)
     expect (advised is not none) == is_winners_turn
-    board.play(advised else rng.choice(distinct_moves(board).0) else panic("there's a move"))
+    board.play(
+      advised else rng.choice(distinct_moves(board, :normal).0) else panic("there's a move")
+    )
     is_winners_turn = not is_winners_turn
   }
 
@@ -76,7 +80,7 @@ fn random_drawing(edit rng: random.Rng) -> Drawing {
   var drawing = Drawing { capacities, new_dot: u32(rng.between(2, 3)), moves: [] }
   var board = board_of(capacities, drawing.new_dot)
   while board.boundaries(0).size > 1 or rng.chance(0.4) {
-    move = rng.choice(distinct_moves(board).0) else break
+    move = rng.choice(distinct_moves(board, :normal).0) else break
     board.play(move)
     drawing.moves.push(move)
   }

@@ -48,7 +48,7 @@ test "a land's moves lead to the same values as the model's" (seed: u64) {
 test "boundaries that only look alike are each tried" (seed: u64) {
   land = samples.look_alikes(seed)
   expected = samples.to_game(land, 3).successors().map(samples.of_game)
-  expect samples.sums_of(successors(land)) == samples.sums_of(expected)
+  expect samples.sums_of(successors(land), :normal) == samples.sums_of(expected, :normal)
 }
 
 // Trying each subset of the copies would give 16 times as many cuts.
@@ -60,7 +60,7 @@ test "the moves grow only in step with the copies of a boundary" (seed: u64) {
 test "copies that differ a little are each tried" (seed: u64) {
   land = samples.arranged(samples.copies(seed, branches.many_shared, slips: 0.1))
   expected = samples.to_game(land, 3).successors().map(samples.of_game)
-  expect samples.sums_of(successors(land)) == samples.sums_of(expected)
+  expect samples.sums_of(successors(land), :normal) == samples.sums_of(expected, :normal)
 }
 
 fn empty_loops(position: Position) -> Int {

@@ -143,7 +143,7 @@ pub fn arranged(land: Position) -> Position {
 }
 
 // Returns the different simplified positions among these, each as its lands' canonical strings.
-pub fn sums_of(positions: [Position], ending: Ending = :normal) -> Set<List<List<u8>>> {
+pub fn sums_of(positions: [Position], ending: Ending) -> Set<List<List<u8>>> {
   var sums = Sums {}, collector = Collector.new(ending, :search)
   for position in positions { collector.add(edit sums, position, 0) }
   Set.of(List.filled_by(sums.list.size, index => sums.lands(index).map(land => land.list())))

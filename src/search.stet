@@ -66,7 +66,7 @@ spec fn has_same_values(a: Sums, b: Sums, values: Values) -> Bool {
     and every i in 0..a.list.size { a.value(i, values) == b.value(i, values) }
 }
 
-pub fn Solver.new(new_dot: Capacity, table_limit: Limit, ending: Ending = :normal) -> Solver {
+pub fn Solver.new(new_dot: Capacity, table_limit: Limit, ending: Ending) -> Solver {
   claim every values: Values { result.table.agrees_with(values) }
 
   Solver {

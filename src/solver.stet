@@ -24,7 +24,7 @@ pub type Solver {
 
 pub data Stats { visits: Size, records: Size, bytes: Size }
 
-pub fn Solver.new(new_dot: Capacity, table_limit: Limit, ending: Ending = :normal) -> Solver {
+pub fn Solver.new(new_dot: Capacity, table_limit: Limit, ending: Ending) -> Solver {
   engine: Engine = match ending {
     :normal => :quick(Team.new(new_dot, table_limit))
     :misere => :plain(Box.of(search.Solver.new(new_dot, table_limit, ending)))
@@ -53,7 +53,7 @@ pub fn Solver.find_lost(edit self, take sums: Sums) -> Size? {
   match edit @engine {
     :plain(plain) => plain.find_lost(sums)
     :quick(quick) => quick.find_lost(starts_for(sums)) catch TooLarge(_) {
-      @engine = :plain(Box.of(search.Solver.new(@new_dot, @table_limit)))
+      @engine = :plain(Box.of(search.Solver.new(@new_dot, @table_limit, @ending)))
       @find_lost(sums)
     }
   }

@@ -8,48 +8,48 @@ fn start_of(count: Int, capacity: Int) -> Position {
 }
 
 test "the published values of Sprouts" {
-  var solver = Solver.new(3, roomy)
+  var solver = Solver.new(3, roomy, :normal)
   expect List.filled_by(9, count => solver.value(start_of(count, 3))) == [0, 0, 0, 1, 1, 1, 0, 0, 0]
   expect solver.engine is :quick(_)
 }
 
 test "the solver finds the model's value" (seed: u64) {
   game = samples.random_game(seed, max_free: 6)
-  var solver = Solver.new(Capacity(game.new_dot), roomy)
+  var solver = Solver.new(Capacity(game.new_dot), roomy, :normal)
   expect solver.value(samples.of_game(game)) == game.value()
 }
 
 test "the solver finds the plain search's value" (seed: u64, max_free: u8) {
   game = samples.random_game(seed, max_free: 7 + Int(max_free) % 7)
-  var solver = Solver.new(Capacity(game.new_dot), roomy)
-  var plain = search.Solver.new(Capacity(game.new_dot), roomy)
+  var solver = Solver.new(Capacity(game.new_dot), roomy, :normal)
+  var plain = search.Solver.new(Capacity(game.new_dot), roomy, :normal)
   expect solver.value(samples.of_game(game)) == plain.value(samples.of_game(game))
 }
 
 test "a value is the least that none of the model's moves leads to" (seed: u64, max_free: u8) {
   game = samples.random_game(seed, max_free: 7 + Int(max_free) % 6)
-  var solver = Solver.new(Capacity(game.new_dot), roomy)
+  var solver = Solver.new(Capacity(game.new_dot), roomy, :normal)
   values = game.successors().map(next => solver.value(samples.of_game(next)))
   expect solver.value(samples.of_game(game)) == model.least_missing(values)
 }
 
 test "a table that forgets gives the same value" (seed: u64) {
   game = samples.random_game(seed, max_free: 10)
-  var solver = Solver.new(Capacity(game.new_dot), roomy)
-  var forgetful = Solver.new(Capacity(game.new_dot), each(64, 512))
+  var solver = Solver.new(Capacity(game.new_dot), roomy, :normal)
+  var forgetful = Solver.new(Capacity(game.new_dot), each(64, 512), :normal)
   expect forgetful.value(samples.of_game(game)) == solver.value(samples.of_game(game))
 }
 
 test "the plain search takes over when there are too many dots" {
   count = each(62, 63, 64, 66)
-  var solver = Solver.new(2, roomy)
+  var solver = Solver.new(2, roomy, :normal)
   expect solver.is_lost(start_of(count, 1)) == (count / 2 % 2 == 0)
   expect (solver.engine is :plain(_)) == (count > 63)
 }
 
 test "the plain search takes over when a dot has too many free connections" {
   capacity = each(60, 62, 63, 64, 66)
-  var solver = Solver.new(2, roomy)
+  var solver = Solver.new(2, roomy, :normal)
   expect solver.is_lost(start_of(1, capacity)) == (capacity / 2 % 2 == 0)
   expect (solver.engine is :plain(_)) == (capacity > 63)
 }
@@ -58,7 +58,7 @@ test "the plain search takes over when a dot has too many free connections" {
 test "the plain search takes over in the middle of a search" {
   set_time_limit(120s)
   position = samples.of_game(model.start(List.filled_by(63, dot => max(dot - 59, 1)), 3))
-  var solver = Solver.new(3, roomy)
+  var solver = Solver.new(3, roomy, :normal)
   expect not solver.is_lost(position) and solver.engine is :plain(_)
 }
 
@@ -89,7 +89,7 @@ const kayles = "0123143214264127143214674128547218"
 
 // These rows reach the quick search's limits on dots and regions, and then pass them.
 test "a row of dots has the published value of Dawson's Kayles" {
-  var solver = Solver.new(each(2, 3), roomy)
+  var solver = Solver.new(each(2, 3), roomy, :normal)
   for count, digit in dawsons_kayles.bytes {
     expect solver.value(row_of(count, 0)) == Int(digit - '0')
     expect (solver.engine is :plain(_)) == (count > 63)
@@ -97,14 +97,14 @@ test "a row of dots has the published value of Dawson's Kayles" {
 }
 
 test "a row of dots with dead ends has the published value of Kayles" {
-  var solver = Solver.new(3, roomy)
+  var solver = Solver.new(3, roomy, :normal)
   for count, digit in kayles.bytes {
     expect solver.value(row_of(count, 1)) == Int(digit - '0')
     expect (solver.engine is :plain(_)) == (count > 31)
   }
 
   // A dead end with a connection to spare has one more move, whichever way its dot is used.
-  solver = Solver.new(3, roomy)
+  solver = Solver.new(3, roomy, :normal)
   for count, digit in kayles.bytes[..9] {
     expect solver.value(row_of(count, 2)) == Int(digit - '0') ^ (count % 2)
   }
@@ -112,7 +112,7 @@ test "a row of dots with dead ends has the published value of Kayles" {
 
 // Every dot here is folded into a pendant. A move takes one, or joins two and splits the ring.
 test "a ring of dots with dead ends has the value that its moves give it" {
-  var solver = Solver.new(2, roomy), values: List<Int> = [0]
+  var solver = Solver.new(2, roomy, :normal), values: List<Int> = [0]
   for count in 1..=31 {
     splits = List.filled_by(count - 1, left => values[left] ^ values[count - 2 - left])
     values.push(model.least_missing(splits + values.last_items(1).list()))
@@ -145,8 +145,8 @@ test "every position of these games has the model's value, in both searches" {
     ("2334", 2),
     ("3333", 2),
   )
-  var solver = Solver.new(Capacity(new_dot), roomy)
-  var plain = search.Solver.new(Capacity(new_dot), roomy)
+  var solver = Solver.new(Capacity(new_dot), roomy, :normal)
+  var plain = search.Solver.new(Capacity(new_dot), roomy, :normal)
   for game, value in model.start(dots.bytes.map(digit => Int(digit - '0')), new_dot).all_values() {
     position = samples.of_game(game)
     expect solver.value(position) == value and plain.value(position) == value

@@ -58,7 +58,7 @@ test "simplifying keeps the model's value" (seed: u64) {
 
 test "simplifying keeps the plain search's value" (seed: u64) {
   game = samples.random_game(seed, max_free: 11)
-  var solver = Solver.new(u32(game.new_dot), 1 << 20)
+  var solver = Solver.new(u32(game.new_dot), 1 << 20, :normal)
   for land in samples.lands(samples.of_game(game)) {
     outcome = examples.simplified(examples.cells_of(land), game.new_dot)
     expect examples.plain_value(outcome, edit solver) == solver.value(land)

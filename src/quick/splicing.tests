@@ -33,7 +33,7 @@ test move_count {
 
 test "a land's moves lead to the same values as the model's" (seed: u64, max_free: u8) {
   (lands, new_dot) = examples.random_lands(seed, max_free: 6 + Int(max_free) % 7)
-  var solver = Solver.new(Capacity(new_dot), 1 << 20)
+  var solver = Solver.new(Capacity(new_dot), 1 << 20, :normal)
   for land in lands {
     found = outcomes(land, new_dot).map(outcome => examples.plain_value(outcome, edit solver))
     expected = samples.to_game(examples.position_of(land), new_dot)
