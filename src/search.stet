@@ -1,4 +1,5 @@
-// Finds who wins, by depth-first proof-number search.
+// The plain search, which finds who wins by depth-first proof-number search. The program reaches it
+// through solver.stet.
 //
 // The search always works on the option that looks cheapest to prove lost, and backs out when
 // another comes to look cheaper. The path is kept in a list, so a long game can't overflow the
@@ -25,7 +26,7 @@ spec fn Premise.holds(self, values: Values) -> Bool {
   @options.is_in_order() and (values.of(@land) != @heap) == @options.has_lost(values)
 }
 
-pub type Solver {
+pub type PlainSearch {
   pub readonly table: Table,
   pub readonly visits: Size = 0,
   new_dot: Capacity,
@@ -42,13 +43,13 @@ pub type Solver {
     every premise in @premises { misere.are_joined(premise.options) }
   }
 
-pub spec fn Solver.accepts(self, values: Values) -> Bool {
+pub spec fn PlainSearch.accepts(self, values: Values) -> Bool {
   every premise in @premises { premise.holds(values) }
 }
 
 // Whether the first node's options have the values of these sums, and each later one down to this
 // depth is at work on an option of the one before.
-spec fn Solver.is_on_course(self, sums: Sums, depth: Int, values: Values) -> Bool {
+spec fn PlainSearch.is_on_course(self, sums: Sums, depth: Int, values: Values) -> Bool {
   0 <= depth < @path.size
     and @table.agrees_with(values)
     and @path[0].node.is_right(values)
@@ -66,10 +67,10 @@ spec fn has_same_values(a: Sums, b: Sums, values: Values) -> Bool {
     and every i in 0..a.list.size { a.value(i, values) == b.value(i, values) }
 }
 
-pub fn Solver.new(new_dot: Capacity, table_limit: Limit, ending: Ending) -> Solver {
+pub fn PlainSearch.new(new_dot: Capacity, table_limit: Limit, ending: Ending) -> PlainSearch {
   claim every values: Values { result.table.agrees_with(values) }
 
-  Solver {
+  PlainSearch {
     table: Table.new(table_limit),
     new_dot,
     ending,
@@ -79,23 +80,8 @@ pub fn Solver.new(new_dot: Capacity, table_limit: Limit, ending: Ending) -> Solv
   }
 }
 
-// Whether the player to move loses a position that has a Nim heap beside it.
-pub fn Solver.is_lost(edit self, position: Position, heap: Size = 0) -> Bool {
-  var sums = Sums {}
-  @collector.start(edit sums)
-  @collector.add(edit sums, position, heap)
-  @find_lost(sums) is not none
-}
-
-// Returns a position's Sprague-Grundy value, or its misère value.
-pub fn Solver.value(edit self, position: Position) -> Size {
-  var heap = 0
-  while not @is_lost(position, heap) { heap += 1 }
-  heap
-}
-
 // Returns the index of a sum that the player to move loses, or none if they're all won.
-pub fn Solver.find_lost(edit self, take sums: Sums) -> Size? {
+pub fn PlainSearch.find_lost(edit self, take sums: Sums) -> Size? {
   spec asked = if old @ending == :misere { misere.joined(old sums, old @new_dot) } else { old sums }
 
   // The answer is right, whatever the table forgot.
@@ -136,7 +122,7 @@ pub fn Solver.find_lost(edit self, take sums: Sums) -> Size? {
   }
 }
 
-fn Solver.leave(edit self, depth: Size) {
+fn PlainSearch.leave(edit self, depth: Size) {
   require depth > 0
   claim @path.size >= old @path.size and depth < @path.size
   claim every values: Values {
@@ -153,7 +139,7 @@ fn Solver.leave(edit self, depth: Size) {
   @path[depth - 1].node.learn(proof_only(step.node), costs, @table)
 }
 
-fn Solver.enter(edit self, depth: Size) {
+fn PlainSearch.enter(edit self, depth: Size) {
   require depth > 0
   claim @path.size >= old @path.size and depth < @path.size
   claim every values: Values {

@@ -1,4 +1,5 @@
 import ./model
+import ./reference { Reference }
 import ./samples
 
 const roomy = 1 << 20
@@ -11,41 +12,41 @@ fn start_of(count: Int, capacity: Int) -> Position {
 // and Viennot, "Computer analysis of Sprouts with nimbers" (2010), found that each win has the
 // value 1.
 test "the published values of Sprouts" {
-  var solver = Solver.new(3, roomy, :normal)
-  expect List.filled_by(7, count => solver.value(start_of(count, 3))) == [0, 0, 0, 1, 1, 1, 0]
+  var plain = Reference.new(3, roomy)
+  expect List.filled_by(7, count => plain.value(start_of(count, 3))) == [0, 0, 0, 1, 1, 1, 0]
 }
 
-test "the solver finds the model's value" (seed: u64) {
+test "the plain search finds the model's value" (seed: u64) {
   game = samples.random_game(seed, max_free: 6)
-  var solver = Solver.new(Capacity(game.new_dot), roomy, :normal)
-  expect solver.value(samples.of_game(game)) == game.value()
+  var plain = Reference.new(Capacity(game.new_dot), roomy)
+  expect plain.value(samples.of_game(game)) == game.value()
 }
 
 // The model is too slow for these games, but it can make one move. If this holds of every game,
 // then by induction every value is right, so no simplification ever changes a winner.
 test "a value is the least that none of the model's moves leads to" (seed: u64, max_free: u8) {
   game = samples.random_game(seed, max_free: 7 + Int(max_free) % 6)
-  var solver = Solver.new(Capacity(game.new_dot), roomy, :normal)
-  values = game.successors().map(next => solver.value(samples.of_game(next)))
-  expect solver.value(samples.of_game(game)) == model.least_missing(values)
+  var plain = Reference.new(Capacity(game.new_dot), roomy)
+  values = game.successors().map(next => plain.value(samples.of_game(next)))
+  expect plain.value(samples.of_game(game)) == model.least_missing(values)
 }
 
 // With no room for a record, one of these games can take 30 million visits.
 test "a table that forgets gives the same value" (seed: u64) {
   set_time_limit(10m)
   game = samples.random_game(seed, max_free: 10)
-  var solver = Solver.new(Capacity(game.new_dot), roomy, :normal)
-  var forgetful = Solver.new(Capacity(game.new_dot), each(64, 512), :normal)
-  expect forgetful.value(samples.of_game(game)) == solver.value(samples.of_game(game))
+  var plain = Reference.new(Capacity(game.new_dot), roomy)
+  var forgetful = Reference.new(Capacity(game.new_dot), each(64, 512))
+  expect forgetful.value(samples.of_game(game)) == plain.value(samples.of_game(game))
 }
 
 test "when each move uses up two dots, only their number matters" {
   count = each(0, 1, 2, 3, 4, 30, 41)
-  var solver = Solver.new(2, roomy, :normal)
-  expect solver.is_lost(start_of(count, 1)) == (count / 2 % 2 == 0)
+  var plain = Reference.new(2, roomy)
+  expect plain.value(start_of(count, 1)) == count / 2 % 2
 }
 
 test "a dot of high capacity, with only loops to play, is quick" {
-  var solver = Solver.new(2, roomy, :normal)
-  expect solver.is_lost(start_of(1, 100)) and not solver.is_lost(start_of(1, 102))
+  var plain = Reference.new(2, roomy)
+  expect plain.value(start_of(1, 100)) == 0 and plain.value(start_of(1, 102)) == 1
 }

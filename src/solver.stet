@@ -7,11 +7,11 @@ import ./quick/cells { TooLarge }
 import ./quick/team { Team }
 import ./quick/worker { Start }
 import ./rules { Capacity, Ending }
-import ./search
+import ./search { PlainSearch }
 import ./sums { Collector, Sums }
 import ./table { Limit }
 
-type Engine = quick(Team) | plain(Box<search.Solver>)
+type Engine = quick(Team) | plain(Box<PlainSearch>)
 
 pub type Solver {
   pub readonly ending: Ending,
@@ -27,7 +27,7 @@ pub data Stats { visits: Size, records: Size, bytes: Size }
 pub fn Solver.new(new_dot: Capacity, table_limit: Limit, ending: Ending) -> Solver {
   engine: Engine = match ending {
     :normal => :quick(Team.new(new_dot, table_limit))
-    :misere => :plain(Box.of(search.Solver.new(new_dot, table_limit, ending)))
+    :misere => :plain(Box.of(PlainSearch.new(new_dot, table_limit, ending)))
   }
 
   Solver { ending, new_dot, table_limit, engine, collector: Collector.new(ending, :search) }
@@ -53,7 +53,7 @@ pub fn Solver.find_lost(edit self, take sums: Sums) -> Size? {
   match edit @engine {
     :plain(plain) => plain.find_lost(sums)
     :quick(quick) => quick.find_lost(starts_for(sums)) catch TooLarge(_) {
-      @engine = :plain(Box.of(search.Solver.new(@new_dot, @table_limit, @ending)))
+      @engine = :plain(Box.of(PlainSearch.new(@new_dot, @table_limit, @ending)))
       @find_lost(sums)
     }
   }

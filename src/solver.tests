@@ -1,4 +1,5 @@
 import ./model
+import ./reference { Reference }
 import ./samples
 
 const roomy = 1 << 20
@@ -22,7 +23,7 @@ test "the solver finds the model's value" (seed: u64) {
 test "the solver finds the plain search's value" (seed: u64, max_free: u8) {
   game = samples.random_game(seed, max_free: 7 + Int(max_free) % 7)
   var solver = Solver.new(Capacity(game.new_dot), roomy, :normal)
-  var plain = search.Solver.new(Capacity(game.new_dot), roomy, :normal)
+  var plain = Reference.new(Capacity(game.new_dot), roomy)
   expect solver.value(samples.of_game(game)) == plain.value(samples.of_game(game))
 }
 
@@ -146,7 +147,7 @@ test "every position of these games has the model's value, in both searches" {
     ("3333", 2),
   )
   var solver = Solver.new(Capacity(new_dot), roomy, :normal)
-  var plain = search.Solver.new(Capacity(new_dot), roomy, :normal)
+  var plain = Reference.new(Capacity(new_dot), roomy)
   for game, value in model.start(dots.bytes.map(digit => Int(digit - '0')), new_dot).all_values() {
     position = samples.of_game(game)
     expect solver.value(position) == value and plain.value(position) == value

@@ -1,5 +1,5 @@
 import /src/samples
-import /src/search { Solver }
+import /src/reference { Reference }
 import ./examples
 
 // Dots are named in the order of their first places, and a pendant is in capitals.
@@ -58,10 +58,10 @@ test "simplifying keeps the model's value" (seed: u64) {
 
 test "simplifying keeps the plain search's value" (seed: u64) {
   game = samples.random_game(seed, max_free: 11)
-  var solver = Solver.new(u32(game.new_dot), 1 << 20, :normal)
+  var plain = Reference.new(u32(game.new_dot), 1 << 20)
   for land in samples.lands(samples.of_game(game)) {
     outcome = examples.simplified(examples.cells_of(land), game.new_dot)
-    expect examples.plain_value(outcome, edit solver) == solver.value(land)
+    expect examples.plain_value(outcome, edit plain) == plain.value(land)
   }
 }
 

@@ -3,7 +3,7 @@ import random
 import /src/packing { Packer }
 import /src/position { Position }
 import /src/samples
-import /src/search { Solver }
+import /src/reference { Reference }
 import ./cells { Cell, dot_of, free_of }
 import ./draft { Draft, Outcome }
 import ./ordering { Orderer }
@@ -52,9 +52,9 @@ pub fn random_lands(seed: u64, max_free: Int) -> (List<List<Cell>>, Int) {
   (lands.flat_map(land => lands_in(simplified(cells_of(land), game.new_dot))), game.new_dot)
 }
 
-pub fn plain_value(outcome: Outcome, edit solver: Solver) -> Int {
+pub fn plain_value(outcome: Outcome, edit plain: Reference) -> Int {
   var total = Int(outcome.heap)
-  for land in lands_in(outcome) { total ^= solver.value(position_of(land)) }
+  for land in lands_in(outcome) { total ^= plain.value(position_of(land)) }
   total
 }
 

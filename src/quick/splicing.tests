@@ -2,7 +2,7 @@ import /src/moves { Mover }
 import /src/position { Position }
 import /src/rules { Group }
 import /src/samples
-import /src/search { Solver }
+import /src/reference { Reference }
 import ./examples
 import ./large_lands { Folded }
 import ./strings
@@ -33,12 +33,12 @@ test move_count {
 
 test "a land's moves lead to the same values as the model's" (seed: u64, max_free: u8) {
   (lands, new_dot) = examples.random_lands(seed, max_free: 6 + Int(max_free) % 7)
-  var solver = Solver.new(Capacity(new_dot), 1 << 20, :normal)
+  var plain = Reference.new(Capacity(new_dot), 1 << 20)
   for land in lands {
-    found = outcomes(land, new_dot).map(outcome => examples.plain_value(outcome, edit solver))
+    found = outcomes(land, new_dot).map(outcome => examples.plain_value(outcome, edit plain))
     expected = samples.to_game(examples.position_of(land), new_dot)
       .successors()
-      .map(next => Int(solver.value(samples.of_game(next))))
+      .map(next => Int(plain.value(samples.of_game(next))))
     expect Set.of(found) == Set.of(expected)
   }
 }

@@ -2,7 +2,7 @@ import random
 import /src/model
 import /src/position { Position }
 import /src/samples
-import /src/search { Solver }
+import /src/reference { Reference }
 import ./coloring { Coloring }
 import ./examples
 import ./facts
@@ -17,7 +17,7 @@ fn starts_for(position: Position) -> List<Start> {
 test "workers that share a search find the plain one's value" (seed: u64, max_free: u8) {
   game = samples.random_game(seed, max_free: 7 + Int(max_free) % 6)
   var team = Team.new(Capacity(game.new_dot), each(256, 1 << 20), effort: each(1, 200))
-  var plain = Solver.new(Capacity(game.new_dot), 1 << 20, :normal)
+  var plain = Reference.new(Capacity(game.new_dot), 1 << 20)
   expect team.find_lost(starts_for(samples.of_game(game))) == plain.value(samples.of_game(game))
 }
 
@@ -37,7 +37,7 @@ test "a game that the network hasn't learned is searched by size, by one worker"
   (capacity, new_dot) = each((10, 3), (9, 2))
   position = samples.of_game(model.start([capacity, 2], new_dot))
   var team = Team.new(Capacity(new_dot), 1 << 20, effort: 200)
-  var plain = Solver.new(Capacity(new_dot), 1 << 20, :normal)
+  var plain = Reference.new(Capacity(new_dot), 1 << 20)
   expect team.find_lost(starts_for(position)) == plain.value(position)
   expect team.guide == :size and team.workers.size == 1
 }
@@ -64,14 +64,14 @@ test "the value is the same if every hash collides with a misleading record" (se
     team.lore.facts.record(hash, "", fact, 1)
   }
 
-  var plain = Solver.new(Capacity(game.new_dot), 1 << 20, :normal)
+  var plain = Reference.new(Capacity(game.new_dot), 1 << 20)
   expect team.find_lost(starts) == plain.value(samples.of_game(game))
 }
 
 // With so few hashes, most options look like twins, and most hints are about some other land.
 test "the value is the same if different lands share a hash" (seed: u64, max_free: u8) {
   game = samples.random_game(seed, max_free: 7 + Int(max_free) % 5)
-  value = Solver.new(Capacity(game.new_dot), 1 << 20, :normal).value(samples.of_game(game))
+  value = Reference.new(Capacity(game.new_dot), 1 << 20).value(samples.of_game(game))
   for hash_mask in [0, 0x8000_0001, 0xe001_0003] {
     var team = Team.new(Capacity(game.new_dot), 1 << 20, effort: 200, hash_mask: u32(hash_mask))
     expect team.find_lost(starts_for(samples.of_game(game))) == value
