@@ -4,13 +4,31 @@ import ./rules { Capacity, Group, Rules }
 import ./samples
 
 // Starts with up to five dots, and plays at random until at most a few free connections are left.
-fn random_board(seed: u64, max_free: Int) -> Board {
+// It chooses from `distinct_moves`, so each different position is as likely as the next.
+fn board_by_listed_moves(seed: u64, max_free: Int) -> Board {
   var rng = random.new(seed)
   groups = List.filled_by(rng.below(5) + 1, _ => Group { count: 1, capacity: u32(rng.below(7)) })
   var board = Board.new(Rules.new(groups, if rng.below(4) == 0 { 2 } else { 3 }))
   while board.dots.sum(dot => dot.free()) > max_free {
     move = rng.choice(distinct_moves(board, :normal).0) else break
     board.play(move)
+  }
+
+  board
+}
+
+// Starts with up to four dots, and tries random curves until at most a few free connections are
+// left. It asks only the board what's legal, so it also plays moves that `distinct_moves` skips.
+fn board_by_trial(seed: u64, max_free: Int) -> Board {
+  var rng = random.new(seed)
+  groups =
+    List.filled_by(rng.between(1, 4), _ => Group { count: 1, capacity: u32(rng.between(2, 6)) })
+  var board = Board.new(Rules.new(groups, if rng.chance(0.25) { 2 } else { 3 }))
+  for _ in 0..1000 {
+    if board.dots.sum(dot => dot.free()) <= max_free { break }
+    left: List<Size> = List.filled_by(rng.below(2), _ => rng.below(board.dots.size))
+    move = Move { from: rng.below(board.places.size), to: rng.below(board.places.size), left }
+    if board.allows(move) { board.play(move) }
   }
 
   board
@@ -29,7 +47,7 @@ fn expect_model_moves(board: Board) {
 }
 
 test "the moves lead to the model's positions, once each" (seed: u64, max_free: u8) {
-  expect_model_moves(random_board(seed, Int(max_free) % 16))
+  expect_model_moves(board_by_listed_moves(seed, Int(max_free) % 16))
 }
 
 test "untouched dots of different capacities are each tried" {
@@ -42,7 +60,7 @@ test "untouched dots of different capacities are each tried" {
 }
 
 test "the winning moves are those that the model says win" (seed: u64) {
-  board = random_board(seed, 6)
+  board = board_by_listed_moves(seed, 6)
   var solver = Solver.new(board.new_dot, 1 << 20, :normal)
   expected = distinct_moves(board, :normal).0
     .filter(move => { game_of(position_after(board, move), board).value() == 0 })
@@ -53,10 +71,11 @@ test "the winning moves are those that the model says win" (seed: u64) {
 }
 
 test "whoever follows the advice draws the last curve" (seed: u64) {
-  var rng = random.new(seed), board = random_board(seed, 12)
+  var rng = random.new(seed), board = board_by_listed_moves(seed, 12)
   var solver = Solver.new(board.new_dot, 1 << 20, :normal)
   var is_winners_turn = not solver.is_lost(Position.of_board(board))
   while not game_of(Position.of_board(board), board).successors().is_empty() {
+    expect not board.is_over()
     advised = winning_move(board, edit solver)
     expect (advised is not none) == is_winners_turn
     board.play(
@@ -65,7 +84,7 @@ test "whoever follows the advice draws the last curve" (seed: u64) {
     is_winners_turn = not is_winners_turn
   }
 
-  expect not is_winners_turn
+  expect board.is_over() and not is_winners_turn
 }
 
 // Random curves on a few dots, which leave at most one live boundary in the first region.
@@ -145,7 +164,7 @@ test "a boundary isn't taken for its mirror image" {
 }
 
 test "in misère play, the winning moves are the model's, one for each sum of lands" (seed: u64) {
-  board = random_board(seed, 7)
+  board = board_by_listed_moves(seed, 7)
   var solver = Solver.new(board.new_dot, 1 << 20, :misere), known = Map<Game, Int>()
   lost = game_of(Position.of_board(board), board)
     .successors()
@@ -160,10 +179,11 @@ test "in misère play, the winning moves are the model's, one for each sum of la
 }
 
 test "in misère play, whoever follows the advice never draws the last curve" (seed: u64) {
-  var rng = random.new(seed), board = random_board(seed, 12)
+  var rng = random.new(seed), board = board_by_listed_moves(seed, 12)
   var solver = Solver.new(board.new_dot, 1 << 20, :misere)
   var is_winners_turn = not solver.is_lost(Position.of_board(board))
   while not game_of(Position.of_board(board), board).successors().is_empty() {
+    expect not board.is_over()
     advised = winning_move(board, edit solver)
     expect (advised is not none) == is_winners_turn
     moves = distinct_moves(board, :misere).0
@@ -171,5 +191,55 @@ test "in misère play, whoever follows the advice never draws the last curve" (s
     is_winners_turn = not is_winners_turn
   }
 
-  expect is_winners_turn
+  expect board.is_over() and is_winners_turn
+}
+
+fn after(board: Board, text: Str) -> Position {
+  var next = copy board
+  next.play(notation.parse_move(board, text))
+  Position.of_board(next)
+}
+
+fn without_place_numbers(text: Str) -> Text {
+  (curve, _) = text.cut('/')
+  curve.split('-').map(end => end.cut('.').0).join("-") + text[curve.size..]
+}
+
+// Returns the moves that are advised, or none if the position is lost or the game is over.
+fn advised_moves(board: Board, ending: Ending, extent: Extent, spelling: Spelling) -> List<Text> {
+  var solver = Solver.new(board.new_dot, 1 << 20, ending)
+  if solver.is_lost(Position.of_board(board)) { return [] }
+  match for_winner(board, edit solver, extent, spelling) {
+    :no_move_left => []
+    :one(move) => [move]
+    :all(moves) => moves
+  }
+}
+
+test "each short move that's played leaves the other player lost, by the model" (
+  seed: u64,
+  ending: Ending,
+  extent: Extent,
+) {
+  board = board_by_trial(seed, 8)
+  var known = Map<model.Game, Int>()
+  for text in advised_moves(board, ending, extent, :short) {
+    game = samples.to_game(after(board, text), board.new_dot)
+    expect game.live_value(edit known, is_misere: ending == :misere) == 0
+  }
+}
+
+test "a short move is bare just if that leads to the full move's Packed line" (
+  seed: u64,
+  ending: Ending,
+  extent: Extent,
+) {
+  board = board_by_trial(seed, 10)
+  expected = advised_moves(board, ending, extent, :full).map(full => {
+    bare = without_place_numbers(full)
+    is_same = packed_lands(after(board, bare), ending) == packed_lands(after(board, full), ending)
+    if is_same { bare } else { full }
+  })
+
+  expect advised_moves(board, ending, extent, :short) == expected
 }

@@ -86,6 +86,18 @@ pub fn Board.has_room(self, from: Size, to: Size) -> Bool {
   @dots[first].free() >= 1 and @dots[second].free() >= 1
 }
 
+// Whether no move is left. It's enough to pair each live place with the last one in its region.
+pub fn Board.is_over(self) -> Bool {
+  var last_live: List<Size?> = List.filled(@region_count, none)
+  for index, place in @places {
+    if @dots[place.dot].free() == 0 { continue }
+    partner = replace(edit last_live[place.region], index) else index
+    if @has_room(index, partner) { return false }
+  }
+
+  true
+}
+
 // Returns the places of a boundary in order, beginning with `start`.
 pub fn Board.boundary(self, start: Size) -> List<Size> {
   claim is_boundary(@places, result) and result[0] == start

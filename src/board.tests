@@ -79,6 +79,7 @@ test "a board allows the model's moves and no others" (dots: FewDots, spent: Boo
     boards = board.successors()
     expect Set.of(boards.map(next => next.as_game()))
       == Set.of(board.as_game().successors().map(next => next.in_order()))
+    expect board.is_over() == boards.is_empty()
     if boards.is_empty() { return }
     board = boards[Int(pick) % boards.size]
 

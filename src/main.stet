@@ -2,12 +2,14 @@
 import cli
 import io
 import system
+import ./advice { Extent, Spelling }
 import ./board { Board, Illegal }
 import ./notation
 import ./position { Position }
 import ./report
 import ./rules { Capacity, Ending, Group, Rules }
 import ./solver { Solver }
+import ./sums { packed_lands }
 
 // Solves a game of dots and curves. Each DOTS is a capacity, such as 4, or a count and a capacity,
 // such as 5x3.
@@ -65,19 +67,21 @@ fn run(options: Options) {
   board = read_board(options)
   ending: Ending = if options.misere { :misere } else { :normal }
   show(notation.board_text(board))
-  show(report.packed_line(board, ending))
-  if options.misere { show("The last curve loses.") }
+  position = Position.of_board(board)
+  show(report.packed_line(packed_lands(position, ending)))
+  if ending == :misere { show(report.misere_line) }
 
   var solver = Solver.new(board.new_dot, options.table << 20, ending)
-  position = Position.of_board(board)
   is_lost = solver.is_lost(position)
   show(report.winner_line(options.play.size, is_lost))
   if not is_lost {
-    show(report.moves_line(board, edit solver, options.all, options.short))
+    extent: Extent = if options.all { :all } else { :one }
+    spelling: Spelling = if options.short { :short } else { :full }
+    show(report.moves_line(advice.for_winner(board, edit solver, extent, spelling)))
   }
 
   if options.value { show(report.value_line(solver.value(position), ending)) }
-  if options.stats { show(report.stats_line(solver)) }
+  if options.stats { show(report.stats_line(solver.stats())) }
 }
 
 fn main() -> u8 {

@@ -155,6 +155,13 @@ pub fn Collector.add(edit self, edit sums: Sums, position: Position, heap: Size)
   true
 }
 
+// Returns the strings of a position's `Packed` line, one for each land that doesn't cancel out.
+pub fn packed_lands(position: Position, ending: Ending) -> List<List<u8>> {
+  var sums = Sums {}, collector = Collector.new(ending, :packed_line)
+  collector.add(edit sums, position, 0)
+  sums.lands(0).map(land => land.list())
+}
+
 // Sorts the parts from `first` on. In normal play two equal lands cancel out, since a value XORed
 // with itself is 0.
 fn Sums.sort_and_cancel(edit self, first: Size, ending: Ending) {
