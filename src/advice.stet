@@ -1,9 +1,9 @@
 // Finds winning moves on the board as it's drawn, so that they name the player's own dots.
 import ./board { Board, Move }
-import ./branches
+import ./branches { Kind }
 import ./notation
 import ./position { Position }
-import ./rules { Capacity, Ending }
+import ./rules { Ending }
 import ./solver { Solver }
 import ./sums { Collector, Sums, packed_lands }
 
@@ -80,30 +80,8 @@ fn position_after(board: Board, move: Move) -> Position {
   Position.of_board(next)
 }
 
-// Boundaries that are interchangeable. It only matters how many of them a curve encloses, so a
-// region with n of them has n + 1 choices in place of 2^n.
-type Kind = List<List<Size>>
-
-type Look = untouched(Capacity) | drawn(branches.Shape)
-
-// Dead boundaries are left out, since it doesn't matter which side of a curve they're on.
-fn kinds_in(board: Board, region: Size) -> List<Kind> {
-  live = board.boundaries(region)
-    .filter(places => places.any(place => board.dots[board.places[place].dot].free() > 0))
-  if live.size < 2 { return live.map(places => List.filled(1, places)) }
-
-  position = Position.of_board(board)
-  live
-    .group_by(places => {
-      dot = board.dots[board.places[places[0]].dot]
-      if dot.ends == 0 { return Look.untouched(dot.capacity) }
-      :drawn(branches.shape(position, region, places.map(place => board.places[place].dot)))
-    })
-    .values()
-}
-
 fn each_move(board: Board, region: Size, visit: fn(Move)) {
-  kinds = kinds_in(board, region)
+  kinds = branches.kinds_in(board, region)
   for index, kind in kinds {
     own = kind[0]
     var others = copy kinds

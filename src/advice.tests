@@ -1,4 +1,5 @@
 import random
+import ./branches
 import ./model { Game }
 import ./rules { Capacity, Group, Rules }
 import ./samples
@@ -159,7 +160,7 @@ test "a boundary isn't taken for its mirror image" {
     for point in center + 1..=center + 3 { board.play(Move { from: center, to: point }) }
   }
 
-  expect kinds_in(board, 0).map(kind => kind.size) == [2, 1]
+  expect branches.kinds_in(board, 0).map(kind => kind.size) == [2, 1]
   expect_model_moves(board)
 }
 

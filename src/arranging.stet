@@ -91,13 +91,7 @@ fn Arranger.offer_regions(edit self, land: Position) {
     var rank = unranked
     for dot in land.region(region) { rank = min(rank, @ranks[dot]) }
     if @ties.first() is some(best) and best.rank < rank { continue }
-
-    // Loops at a dot of high capacity can leave many regions that have only that dot. One stands
-    // for all.
-    own_dots = land.region(region)
-    if own_dots.size == 1 and @ties.any(tie => land.region(@regions_left[tie.index]) == own_dots) {
-      continue
-    }
+    if @is_repeated_loop(land, region) { continue }
 
     var forward = u64(0), backward = u64(0), can_differ = false
     for boundary in land.first_boundary(region)..land.boundary_limit(region) {
@@ -122,6 +116,14 @@ fn Arranger.offer_regions(edit self, land: Position) {
       offer(edit @ties, Candidate { rank, hash: backward, index, is_reversed: true })
     }
   }
+}
+
+// Loops at a dot of high capacity can leave many regions that have only that dot, and one stands
+// for all. `is_repeated_region` in moves.stet also matches longer boundaries, as they're written.
+// Here that would make the number of paths, and so the string, depend on how the land is drawn.
+inline fn Arranger.is_repeated_loop(self, land: Position, region: Int) -> Bool {
+  dots = land.region(region)
+  dots.size == 1 and @ties.any(tie => land.region(@regions_left[tie.index]) == dots)
 }
 
 fn Arranger.add_region(

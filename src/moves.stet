@@ -3,17 +3,16 @@ import ./branches
 import ./position { Position, refill, several }
 import ./rules { Capacity }
 
-// A run of interchangeable boundaries, such as untouched dots of one capacity. It only matters how
-// many of them a curve encloses, so a region with n of them has n + 1 choices in place of 2^n.
-data Kind { first: Int, count: Int }
+// Neighboring boundaries of one kind (branches.stet).
+data Run { first: Int, count: Int }
 
 // Scratch space. `next` is the position after a move, and `homes` has the boundary that each dot is
-// on. `enclosed` says how many boundaries of each kind the current cut encloses.
+// on. `enclosed` says how many boundaries of each run the current cut encloses.
 pub type Mover {
   new_dot_free: Size,
   next: Position = Position {},
   homes: List<Int> = [],
-  kinds: List<Kind> = [],
+  runs: List<Run> = [],
   enclosed: List<Int> = [],
 }
 
@@ -24,8 +23,8 @@ pub fn Mover.new(new_dot: Capacity) -> Mover { Mover { new_dot_free: new_dot - 2
 pub fn Mover.each_successor(edit self, land: Position, visit: fn(Position)) {
   land.find_homes(edit @homes)
   for region in 0..land.region_count() {
-    if is_repeat(land, region) { continue }
-    @find_kinds(land, region)
+    if is_repeated_region(land, region) { continue }
+    @find_runs(land, region)
 
     // The other regions are the same after each move, so they're copied once.
     @next.reset(land.free)
@@ -34,19 +33,21 @@ pub fn Mover.each_successor(edit self, land: Position, visit: fn(Position)) {
       if other != region { @next.add_region(land, other) }
     }
 
-    for index in 0..@kinds.size {
-      kind = @kinds[index]
+    for index in 0..@runs.size {
+      run = @runs[index]
       @each_cut(land, index, visit)
-      if kind.count > 1 { @each_join(land, region, kind.first, kind.first + 1, visit) }
-      for later in index + 1..@kinds.size {
-        @each_join(land, region, kind.first, @kinds[later].first, visit)
+      if run.count > 1 { @each_join(land, region, run.first, run.first + 1, visit) }
+      for later in index + 1..@runs.size {
+        @each_join(land, region, run.first, @runs[later].first, visit)
       }
     }
   }
 }
 
 // Loops at a dot of high capacity leave many regions with the same boundary, and so the same moves.
-fn is_repeat(land: Position, region: Int) -> Bool {
+// Comparing them as they're written misses one that starts elsewhere, which here costs only time.
+// `Arranger.is_repeated_loop` can't afford that, and so takes in fewer regions.
+fn is_repeated_region(land: Position, region: Int) -> Bool {
   has_one_boundary(land, region) and any earlier in 0..region {
     has_one_boundary(land, earlier) and land.region(earlier) == land.region(region)
   }
@@ -81,12 +82,12 @@ fn Mover.each_join(edit self, land: Position, region: Int, a: Int, b: Int, visit
 
 // A curve from a boundary to itself cuts the region in two, and each other boundary goes to one
 // side.
-fn Mover.each_cut(edit self, land: Position, kind: Int, visit: fn(Position)) {
-  // The first boundary of this kind is the one that's cut, and the rest are shared out.
-  whole = @kinds[kind]
+fn Mover.each_cut(edit self, land: Position, run: Int, visit: fn(Position)) {
+  // The first boundary of this run is the one that's cut, and the rest are shared out.
+  whole = @runs[run]
   dots = land.boundary(whole.first)
-  @kinds[kind] = Kind { first: whole.first + 1, count: whole.count - 1 }
-  refill(edit @enclosed, @kinds.size, 0)
+  @runs[run] = Run { first: whole.first + 1, count: whole.count - 1 }
+  refill(edit @enclosed, @runs.size, 0)
   for i in 0..dots.size {
     for j in i..dots.size {
       if not use_connections(edit @next.free, dots[i], dots[j]) { continue }
@@ -104,15 +105,15 @@ fn Mover.each_cut(edit self, land: Position, kind: Int, visit: fn(Position)) {
     }
   }
 
-  @kinds[kind] = whole
+  @runs[run] = whole
 }
 
 // Finishes the region on one side of a cut.
 fn Mover.end_side(edit self, land: Position, is_enclosed: Bool) {
   @next.end_boundary()
-  for index, kind in @kinds {
-    middle = kind.first + @enclosed[index]
-    (from, to) = if is_enclosed { (kind.first, middle) } else { (middle, kind.first + kind.count) }
+  for index, run in @runs {
+    middle = run.first + @enclosed[index]
+    (from, to) = if is_enclosed { (run.first, middle) } else { (middle, run.first + run.count) }
     for boundary in from..to { @next.add_boundary(land.boundary(boundary)) }
   }
 
@@ -121,8 +122,8 @@ fn Mover.end_side(edit self, land: Position, is_enclosed: Bool) {
 
 // Steps `enclosed` on like an odometer. Returns false when it's back at all zeros.
 fn Mover.enclose_next(edit self) -> Bool {
-  for index, kind in @kinds {
-    if @enclosed[index] < kind.count {
+  for index, run in @runs {
+    if @enclosed[index] < run.count {
       @enclosed[index] += 1
       return true
     }
@@ -164,15 +165,13 @@ fn restore_connections(edit free: [Size], from: Size, to: Size) {
   free[to] += 1
 }
 
-// Only neighbors are compared. An unpacked land has its interchangeable boundaries side by side,
-// with their dots numbered alike.
-fn Mover.find_kinds(edit self, land: Position, region: Int) {
-  @kinds.clear()
+fn Mover.find_runs(edit self, land: Position, region: Int) {
+  @runs.clear()
   for boundary in land.first_boundary(region)..land.boundary_limit(region) {
-    if not @kinds.is_empty() and @are_interchangeable(land, region, boundary - 1, boundary) {
-      @kinds[@kinds.size - 1].count += 1
+    if not @runs.is_empty() and @are_interchangeable(land, region, boundary - 1, boundary) {
+      @runs[@runs.size - 1].count += 1
     } else {
-      @kinds.push(Kind { first: boundary, count: 1 })
+      @runs.push(Run { first: boundary, count: 1 })
     }
   }
 }
@@ -187,8 +186,7 @@ fn Mover.are_interchangeable(self, land: Position, region: Int, a: Int, b: Int) 
       count += Int(@is_shared(land.boundary(boundary)))
     }
 
-    return count >= branches.many_shared
-      and branches.shape(land, region, first) == branches.shape(land, region, second)
+    return count >= branches.many_shared and branches.are_one_kind(land, region, first, second)
   }
 
   // With nothing behind them, one has to be the other with its dots' numbers shifted.

@@ -35,7 +35,7 @@ pub inline fn dot_of(cell: Cell) -> Dot { Int(cell & 63) }
 pub inline fn free_of(cell: Cell) -> u8 { u8((cell >> 8) & 63) }
 
 // All that a cell says about its dot, apart from which dot it is.
-pub inline fn kind_of(cell: Cell) -> u8 { u8(cell >> 8) }
+pub inline fn traits_of(cell: Cell) -> u8 { u8(cell >> 8) }
 
 pub inline fn only(dot: Dot) -> Dots { u64(1) << dot }
 
@@ -69,18 +69,4 @@ pub fn of_land(land: Position) -> List<Cell> {
   }
 
   cells
-}
-
-// This is only for telling lands apart, since a pendant gets more free connections than any other
-// dot, in place of its dead end.
-pub fn to_position(land: [Cell]) -> Position {
-  var position = Position { free: List.filled(64, 0) }
-  for cell in land {
-    position.places.push(dot_of(cell))
-    position.free[dot_of(cell)] = kind_of(cell & ~shared)
-    if cell & ends_boundary != 0 { position.end_boundary() }
-    if cell & ends_region != 0 { position.end_region() }
-  }
-
-  position
 }

@@ -4,7 +4,7 @@
 //
 // This runs for every move, so it's three flat loops with no branches.
 import /src/hashing { mix }
-import ./cells { Cell, dot_of, kind_of }
+import ./cells { Cell, dot_of, traits_of }
 
 const looks: List<u64> = List.filled_by(256, kind => mix(mix(u64(kind))) | 1)
 
@@ -38,8 +38,8 @@ pub inline fn Coloring.color(edit self, land: [Cell]) {
   for at, cell in land {
     is_last = cell & cells.ends_boundary != 0
     @following[at] = land[if is_last { Int(first) } else { at + 1 }]
-    @colors[dot_of(cell)] = looks[kind_of(cell)]
-    look +%= looks[kind_of(cell)] +% u64.wrap(2 * (at - first))
+    @colors[dot_of(cell)] = looks[traits_of(cell)]
+    look +%= looks[traits_of(cell)] +% u64.wrap(2 * (at - first))
     @region_looks[region] = look | 1
     first = if is_last { u8(at + 1) } else { first }
     region +%= u8(cell & cells.ends_region != 0)
@@ -49,7 +49,7 @@ pub inline fn Coloring.color(edit self, land: [Cell]) {
   region = 0
   for at, cell in land {
     next = @following[at]
-    side = looks[kind_of(cell)] *% looks[kind_of(next)] *% @region_looks[region]
+    side = looks[traits_of(cell)] *% looks[traits_of(next)] *% @region_looks[region]
     @colors[dot_of(cell)] +%= side
     @colors[dot_of(next)] +%= side
     region +%= u8(cell & cells.ends_region != 0)

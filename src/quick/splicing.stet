@@ -1,11 +1,12 @@
 // Makes each move of a land that's held in cells. It's the quick version of ../moves.stet.
 import /src/branches
+import /src/position { Position }
 import /src/rules { Capacity }
 import ./cells { Cell, Dot, Dots, dot_of, each_bit, ends_boundary, only }
 import ./draft { Draft, Outcome, Region }
 
-// A run of interchangeable boundaries, each with `size` places. The current cut encloses the first
-// few.
+// Neighboring boundaries of one kind (../branches.stet), each with `size` places. The current cut
+// encloses the first few.
 data Run { start: Size = 0, size: Size = 0, count: Size = 0, enclosed: Size = 0 }
 
 // Scratch space. `runs` has the boundaries of the region that's being played in. The regions that
@@ -61,15 +62,13 @@ simd fn Splicer.report<E>(edit self, visit: fn(Outcome) fails E) {
   visit(@outcome)
 }
 
-// Only neighbors are compared. An arranged land has its interchangeable boundaries side by side,
-// with their dots numbered alike.
 fn Splicer.find_runs(edit self, land: [Cell], index: Int) {
   region = @draft.regions[index]
   var start = region.start, count = 0, previous = land[..0]
   while start < region.end {
     boundary = land[start..cells.boundary_end(land, start)]
-    if are_interchangeable(previous, boundary)
-        or @have_same_shape(land, index, previous, boundary) {
+    if are_unshared_copies(previous, boundary)
+        or @are_shared_copies(land, index, previous, boundary) {
       @runs[count - 1].count += 1
     } else {
       @runs[count] = Run { start, size: boundary.size, count: 1 }
@@ -84,10 +83,10 @@ fn Splicer.find_runs(edit self, land: [Cell], index: Int) {
 }
 
 // Whether one boundary is the other with its dots' numbers shifted, and neither shares a dot.
-inline fn are_interchangeable(a: [Cell], b: [Cell]) -> Bool {
+inline fn are_unshared_copies(a: [Cell], b: [Cell]) -> Bool {
   if a.size != b.size { return false }
   for at, cell in a {
-    if cell & cells.shared != 0 or cells.kind_of(cell) != cells.kind_of(b[at]) { return false }
+    if cell & cells.shared != 0 or cells.traits_of(cell) != cells.traits_of(b[at]) { return false }
     if dot_of(b[at]) - dot_of(cell) != dot_of(b[0]) - dot_of(a[0]) { return false }
   }
 
@@ -95,7 +94,7 @@ inline fn are_interchangeable(a: [Cell], b: [Cell]) -> Bool {
 }
 
 // Whether two boundaries that share dots are alike, along with the regions behind them.
-fn Splicer.have_same_shape(self, land: [Cell], region: Int, a: [Cell], b: [Cell]) -> Bool {
+fn Splicer.are_shared_copies(self, land: [Cell], region: Int, a: [Cell], b: [Cell]) -> Bool {
   if a.size != b.size or not is_shared(a) or not is_shared(b) { return false }
 
   var count = 0, start = @draft.regions[region].start
@@ -105,9 +104,22 @@ fn Splicer.have_same_shape(self, land: [Cell], region: Int, a: [Cell], b: [Cell]
   }
 
   if count < branches.many_shared { return false }
-  position = cells.to_position(land)
-  branches.shape(position, region, a.map(cell => Size(dot_of(cell))))
-    == branches.shape(position, region, b.map(cell => Size(dot_of(cell))))
+  (first, second) = (a.map(cell => Size(dot_of(cell))), b.map(cell => Size(dot_of(cell))))
+  branches.are_one_kind(stand_in_for_shapes(land), region, first, second)
+}
+
+// Returns a position whose branches are alike just where the land's are. It isn't the same game,
+// since a pendant gets more free connections than any other dot, in place of its dead end.
+fn stand_in_for_shapes(land: [Cell]) -> Position {
+  var position = Position { free: List.filled(64, 0) }
+  for cell in land {
+    position.places.push(dot_of(cell))
+    position.free[dot_of(cell)] = cells.traits_of(cell & ~cells.shared)
+    if cell & ends_boundary != 0 { position.end_boundary() }
+    if cell & cells.ends_region != 0 { position.end_region() }
+  }
+
+  position
 }
 
 inline fn is_shared(boundary: [Cell]) -> Bool { boundary.any(cell => cell & cells.shared != 0) }

@@ -168,7 +168,7 @@ inline fn add_field(
 
 // Returns the code and its width.
 inline fn code_for_new(cell: Cell, has_more: Bool) -> (u64, Int) {
-  kind = u64(cells.kind_of(cell & ~cells.shared))
+  kind = u64(cells.traits_of(cell & ~cells.shared))
   if has_more {
     if kind == 1 { return (4, 3) }
   } else {
