@@ -9,7 +9,7 @@ pub type Ending = normal | misere
 // Some starting dots of one capacity.
 pub data Group { count: u32, capacity: Capacity }
 
-pub const max_dots = 1_000_000
+pub const max_starting_dots = 1_000_000
 
 pub spec fn dot_count(groups: [Group]) -> Int { groups.sum(group => Int(group.count)) }
 
@@ -19,7 +19,7 @@ pub type Rules { pub readonly groups: List<Group>, pub readonly new_dot: Capacit
   claim @new_dot >= 2 and @new_dot - 2 < 2
 
   // A board is made only from Rules, so none starts with enough dots to fill the memory.
-  claim dot_count(@groups) <= max_dots
+  claim dot_count(@groups) <= max_starting_dots
 
 pub table BadRules | message: Str {
   endless          | "play could go on forever, since a new dot of capacity 4 or more can be joined to itself"
@@ -32,7 +32,7 @@ pub fn Rules.new(take groups: List<Group>, new_dot: Capacity) -> Rules fails Bad
     fails :endless
   } else if new_dot < 2 {
     fails :overfull
-  } else if dot_count(old groups) > max_dots {
+  } else if dot_count(old groups) > max_starting_dots {
     fails :too_many_dots
   } else {
     succeeds
@@ -42,7 +42,7 @@ pub fn Rules.new(take groups: List<Group>, new_dot: Capacity) -> Rules fails Bad
 
   if new_dot > 3 { fail :endless }
   if new_dot < 2 { fail :overfull }
-  if groups.sum(group => i128(group.count)) > max_dots { fail :too_many_dots }
+  if groups.sum(group => i128(group.count)) > max_starting_dots { fail :too_many_dots }
   Rules { groups, new_dot }
 }
 

@@ -6,7 +6,7 @@
 import /src/hashing { mix }
 import ./cells { Cell, dot_of, traits_of }
 
-const looks: List<u64> = List.filled_by(256, kind => mix(mix(u64(kind))) | 1)
+const looks: List<u64> = List.filled_by(256, traits => mix(mix(u64(traits))) | 1)
 
 // A dot's color comes from its neighbors and its regions. `following` has the cell that comes after
 // each one on its boundary.

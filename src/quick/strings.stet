@@ -168,13 +168,13 @@ inline fn add_field(
 
 // Returns the code and its width.
 inline fn code_for_new(cell: Cell, has_more: Bool) -> (u64, Int) {
-  kind = u64(cells.traits_of(cell & ~cells.shared))
+  traits = u64(cells.traits_of(cell & ~cells.shared))
   if has_more {
-    if kind == 1 { return (4, 3) }
+    if traits == 1 { return (4, 3) }
   } else {
-    if kind <= 3 { return (kind - 1, 3) }
+    if traits <= 3 { return (traits - 1, 3) }
     if cell & cells.pendant != 0 { return (3, 3) }
   }
 
-  (5 | (kind << 3), 10)
+  (5 | (traits << 3), 10)
 }

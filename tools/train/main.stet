@@ -1,4 +1,5 @@
-// Trains the network that steers the search. README.md says how its weights were made.
+// Trains the network that steers the search. This doesn't reproduce the supplied weights, so read
+// the warning in README.md before you replace them.
 import cli
 import io
 import parallel
@@ -8,7 +9,7 @@ import ./learning { Moments, Row, Student }
 import ./lessons { Lesson, Teacher }
 
 // Trains the search's network by self-play, and saves its weights as FILE.
-data Options {
+data CommandLine {
   file: cli.File,
   from: cli.File?,      // carry on from these weights
   steps: Steps = 1000,  // the number of steps of descent
@@ -19,7 +20,7 @@ data Options {
 
 type Steps = Int where it >= 1
 
-Options is cli.Cli { file as "FILE" }
+CommandLine is cli.Cli { file as "FILE" }
 
 // In each step, each class plays until it has judged `effort` options, and then studies a batch of
 // its latest lessons. The result doesn't depend on the number of cores.
@@ -61,10 +62,10 @@ fn Class.meet(edit self, rows: [Row], weights: [u8], max_free: Int) {
 fn likeliest(scores: [F32]) -> Int? { scores[..network.value_classes].find_max_by(score => score) }
 
 fn main() -> u8 {
-  options = cli.read<Options>("train") catch e { return cli.report(e) }
-  var rows = learning.random_rows(options.seed)
+  given = cli.read<CommandLine>("train") catch e { return cli.report(e) }
+  var rows = learning.random_rows(given.seed)
   var moments = List.filled(network.row_count, Moments {})
-  if options.from is some(from) {
+  if given.from is some(from) {
     saved = io.read(from.path())
     if saved.size != network.row_count * network.width {
       return io.report(2, "train: those weights are for a network of another size")
@@ -74,20 +75,20 @@ fn main() -> u8 {
   }
 
   var classes = List.filled_by(class_count, index => {
-    seed = u64(options.seed) * class_count + u64(index)
+    seed = u64(given.seed) * class_count + u64(index)
     Class { teacher: Teacher.new(seed), student: Student.new(), rng: random.new(~seed) }
   })
 
   // The rows jitter with each step, so it's their running average that teaches and is saved.
   var averages = copy rows
   var weights = learning.to_bytes(rows), reported = (0, 0)
-  for step in 1..=options.steps {
+  for step in 1..=given.steps {
     // A new network starts on small games, since it learns from the end backward.
-    max_free = min(Int(options.max_free), if options.from is none { 12 + step / 150 } else { 255 })
+    max_free = min(Int(given.max_free), if given.from is none { 12 + step / 150 } else { 255 })
     classes.parallel_each((_, edit class) => class.meet(rows, weights, max_free))
 
-    left = F64(options.steps - step) / F64(options.steps)
-    rate = F32(options.rate * min(F64(step) / 300.0, 1.0) * min(2.0 * left, 1.0))
+    left = F64(given.steps - step) / F64(given.steps)
+    rate = F32(given.rate * min(F64(step) / 300.0, 1.0) * min(2.0 * left, 1.0))
     parallel.each_index(network.row_count, index => {
       var gradient: Row = [0.0; network.width]
       for class in classes {
@@ -98,12 +99,12 @@ fn main() -> u8 {
       learning.follow(edit averages[index], rows[index])
     })
 
-    if step % 20 == 0 or step == options.steps { weights = learning.to_bytes(averages) }
-    if step % steps_per_report == 0 or step == options.steps {
+    if step % 20 == 0 or step == given.steps { weights = learning.to_bytes(averages) }
+    if step % steps_per_report == 0 or step == given.steps {
       totals = (classes.sum(class => class.taught), classes.sum(class => class.agreed))
       share = 100.0 * F64(totals.1 - reported.1) / F64(totals.0 - reported.0)
       Log.line("step {step}: {totals.0} lessons, and {share.to_fixed(2)}% of the latest were known")
-      io.save(options.file.path(), weights)
+      io.save(given.file.path(), weights)
       reported = totals
     }
   }

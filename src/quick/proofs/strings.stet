@@ -1,7 +1,7 @@
 // The format as a list of bits, and why it can be read in only one way.
 part of strings
 
-spec fn kind_in(cell: Cell) -> u64 { u64((cell >> 8) & 127) }
+spec fn traits_in(cell: Cell) -> u64 { u64((cell >> 8) & 127) }
 spec fn ends_in(cell: Cell) -> u64 { u64((cell >> 6) & 3) }
 
 // What the places so far have left behind, and their bits.
@@ -9,18 +9,18 @@ spec data Progress { count: Int, open: u64, bits: List<Bool> }
 
 spec fn code_of(cell: Cell, count: Int, open: u64, repeated: u64) -> u64 {
   dot = dot_of(cell)
-  kind = kind_in(cell)
+  traits = traits_in(cell)
   has_more = has_bit(repeated, dot)
   if dot != count {
     if open >> dot == 1 { 6 } else { 7 | (u64(dot) <<% 3) }
-  } else if has_more and kind == 1 {
+  } else if has_more and traits == 1 {
     4
-  } else if not has_more and 1 <= kind <= 3 {
-    kind -% 1
-  } else if not has_more and kind >= 64 {
+  } else if not has_more and 1 <= traits <= 3 {
+    traits -% 1
+  } else if not has_more and traits >= 64 {
     3
   } else {
-    5 | (kind <<% 3)
+    5 | (traits <<% 3)
   }
 }
 
@@ -132,13 +132,13 @@ proof fn ends_differ(a: u64, a_ends: u64, b: u64, b_ends: u64, width: Int, size:
 proof fn codes_differ(a: Cell, a_repeated: u64, b: Cell, b_repeated: u64, count: Int, open: u64) {
   require is_sound(a), is_sound(b), dot_of(a) <= count <= 64, dot_of(b) <= count
   require code_of(a, count, open, a_repeated) == code_of(b, count, open, b_repeated)
-  claim dot_of(a) == dot_of(b) and (dot_of(a) != count or kind_in(a) == kind_in(b))
+  claim dot_of(a) == dot_of(b) and (dot_of(a) != count or traits_in(a) == traits_in(b))
 }
 
 proof fn place_has_three_parts(a: Cell, b: Cell) {
   claim is_same_place(a, b)
-    == (dot_of(a) == dot_of(b) and ends_in(a) == ends_in(b) and kind_in(a) == kind_in(b))
-  claim ((a ^ b) & 0x7f00 == 0) == (kind_in(a) == kind_in(b))
+    == (dot_of(a) == dot_of(b) and ends_in(a) == ends_in(b) and traits_in(a) == traits_in(b))
+  claim ((a ^ b) & 0x7f00 == 0) == (traits_in(a) == traits_in(b))
 }
 
 proof fn start_alike(
