@@ -1,8 +1,8 @@
 import random
 import ./branches
+import ./convert
 import ./model { Game }
 import ./rules { Capacity, Group, Rules }
-import ./samples
 
 // Starts with up to five dots, and plays at random until at most a few free connections are left.
 // It chooses from `distinct_moves`, so each different position is as likely as the next.
@@ -35,15 +35,15 @@ fn board_by_trial(seed: u64, max_free: Int) -> Board {
   board
 }
 
-fn game_of(position: Position, board: Board) -> Game { samples.to_game(position, board.new_dot) }
+fn game_of(position: Position, board: Board) -> Game { convert.to_game(position, board.new_dot) }
 
 fn expect_model_moves(board: Board) {
   moves = distinct_moves(board, :normal).0
-  expected = samples.sums_of(
-    game_of(Position.of_board(board), board).successors().map(samples.of_game),
+  expected = convert.sums_of(
+    game_of(Position.of_board(board), board).successors().map(convert.of_game),
     :normal,
   )
-  expect samples.sums_of(moves.map(move => position_after(board, move)), :normal) == expected
+  expect convert.sums_of(moves.map(move => position_after(board, move)), :normal) == expected
   expect moves.size == expected.size
 }
 
@@ -170,10 +170,10 @@ test "in misère play, the winning moves are the model's, one for each sum of la
   lost = game_of(Position.of_board(board), board)
     .successors()
     .filter(next => next.live_value(edit known, is_misere: true) == 0)
-  expected = samples.sums_of(lost.map(samples.of_game), :misere)
+  expected = convert.sums_of(lost.map(convert.of_game), :misere)
 
   moves = winning_moves(board, edit solver)
-  expect samples.sums_of(moves.map(move => position_after(board, move)), :misere) == expected
+  expect convert.sums_of(moves.map(move => position_after(board, move)), :misere) == expected
   expect moves.size == expected.size
   one = winning_move(board, edit solver)
   expect if one is some(move) { moves.has(move) } else { moves.is_empty() }
@@ -225,7 +225,7 @@ test "each short move that's played leaves the other player lost, by the model" 
   board = board_by_trial(seed, 8)
   var known = Map<model.Game, Int>()
   for text in advised_moves(board, ending, extent, :short) {
-    game = samples.to_game(after(board, text), board.new_dot)
+    game = convert.to_game(after(board, text), board.new_dot)
     expect game.live_value(edit known, is_misere: ending == :misere) == 0
   }
 }

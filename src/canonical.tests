@@ -1,6 +1,7 @@
 import random
 import ./arranging { Arranger, Choices }
 import ./branches
+import ./convert
 import ./model
 import ./moves { Mover }
 import ./packing
@@ -19,7 +20,7 @@ fn string_of(land: Position, max_paths: Size = Purpose.search.max_paths) -> List
 // Returns the same land with its dots renamed, its lists shuffled, its cycles turned, and some of
 // its regions mirrored.
 fn scrambled(land: Position, edit rng: random.Rng) -> Position {
-  var names = List.filled_by(land.free.size, dot => Size(dot)), regions = samples.regions(land)
+  var names = List.filled_by(land.free.size, dot => Size(dot)), regions = convert.regions(land)
   rng.shuffle(edit names)
   rng.shuffle(edit regions)
   var other = Position { free: land.free }
@@ -57,7 +58,7 @@ fn are_alike(a: Position, b: Position, names: List<Int> = []) -> Bool {
 }
 
 fn sorted_regions(land: Position, rename: fn(Int) -> Int) -> List<model.Region> {
-  samples.regions(land)
+  convert.regions(land)
     .map(region => {
       cycles = region.map(boundary => boundary.map(rename))
       both = [cycles, cycles.map(cycle => cycle.reversed())]
@@ -69,7 +70,7 @@ fn sorted_regions(land: Position, rename: fn(Int) -> Int) -> List<model.Region> 
 test "a land has one string, however it's drawn" (seed: u64, max_free: u8) {
   var rng = random.new(seed)
   game = samples.random_game(seed, max_free: Int(max_free) % 24)
-  for land in samples.lands(samples.of_game(game)) {
+  for land in convert.lands(convert.of_game(game)) {
     for _ in 0..5 {
       expect string_of(scrambled(land, edit rng)) == string_of(land)
     }
@@ -77,7 +78,7 @@ test "a land has one string, however it's drawn" (seed: u64, max_free: u8) {
 }
 
 test "a string unpacks to the land that it was made from" (seed: u64) {
-  for land in samples.lands(samples.of_game(samples.random_game(seed, max_free: 9))) {
+  for land in convert.lands(convert.of_game(samples.random_game(seed, max_free: 9))) {
     expect are_alike(land, packing.unpack(string_of(land)))
   }
 }
@@ -109,20 +110,20 @@ test "a symmetric land has one string" {
   )
 
   var rng = random.new(1)
-  land = samples.parse(shape, "1".repeat(12))
+  land = convert.parse(shape, "1".repeat(12))
   for _ in 0..20 {
     expect string_of(scrambled(land, edit rng)) == string_of(land)
   }
 }
 
 test "mirroring only one of a region's boundaries makes a different land" {
-  expect string_of(samples.parse("abc.def", "123123"))
-    != string_of(samples.parse("abc.fed", "123123"))
+  expect string_of(convert.parse("abc.def", "123123"))
+    != string_of(convert.parse("abc.fed", "123123"))
 }
 
 test "thirteen equal loops don't take 13! tries" {
   pairs = List.filled_by(13, i => [u8(97 + 2 * i), u8(98 + 2 * i)].utf8_lossy())
-  land = samples.parse("{pairs.join(".")}|{pairs.join("|")}", "1".repeat(26))
+  land = convert.parse("{pairs.join(".")}|{pairs.join("|")}", "1".repeat(26))
   var rng = random.new(1)
   expect string_of(scrambled(land, edit rng)) == string_of(land)
 
@@ -132,7 +133,7 @@ test "thirteen equal loops don't take 13! tries" {
 
 test "a land that comes up again gets the same string" (seeds: [u64; 4]) {
   var canonizer = Canonizer.new(:search)
-  lands = seeds.flat_map(seed => samples.lands(samples.of_game(samples.random_game(seed, 10))))
+  lands = seeds.flat_map(seed => convert.lands(convert.of_game(samples.random_game(seed, 10))))
   for land in lands + lands {
     var output = List<u8>()
     canonizer.add_string(land, edit output)
@@ -164,15 +165,15 @@ fn branching_land(edit rng: random.Rng) -> Position {
     }
 
     game = samples.random_game(u64(rng.below(1 << 32)), max_free: 8)
-    land = samples.lands(samples.of_game(game)).first() else samples.parse("a", "2")
-    var added = samples.regions(land)
+    land = convert.lands(convert.of_game(game)).first() else convert.parse("a", "2")
+    var added = convert.regions(land)
       .map(region => { region.map(boundary => boundary.map(dot => free.size + dot)) })
     added[0].push([tip])
     regions.append(added)
     free.extend(land.free)
   }
 
-  samples.lands(samples.of_regions(regions, free))[0]
+  convert.lands(convert.of_regions(regions, free))[0]
 }
 
 test "branches that differ far from the middle aren't tried in every order" (seed: u64) {
@@ -192,7 +193,7 @@ test "thirty copies of small drawings soon get one string, however they lie" (se
   set_time_limit(60s)
   var rng = random.new(seed)
   for layout in samples.Layout.all {
-    land = samples.many_copies(seed, 30, layout)
+    land = samples.copies_of_drawings(seed, 30, layout)
     expect string_of(scrambled(land, edit rng)) == string_of(land)
   }
 }
@@ -201,8 +202,8 @@ test "thirty copies of small drawings soon get one string, however they lie" (se
 test "a land has one string, whatever the limit on paths" (seed: u64, layout: samples.Layout) {
   var rng = random.new(seed)
   game = samples.random_game(seed, max_free: rng.below(24))
-  few_copies = samples.many_copies(seed, rng.between(2, 4), layout)
-  for land in samples.lands(samples.of_game(game)) + [few_copies] {
+  few_copies = samples.copies_of_drawings(seed, rng.between(2, 4), layout)
+  for land in convert.lands(convert.of_game(game)) + [few_copies] {
     for max_paths in [1, 2, 3, 5, 8, 13, 21, 34, 55] {
       expect string_of(scrambled(land, edit rng), max_paths) == string_of(land, max_paths)
     }
@@ -212,7 +213,7 @@ test "a land has one string, whatever the limit on paths" (seed: u64, layout: sa
 test "a land's standard drawing is the same land" (seed: u64, layout: samples.Layout) {
   var arranger = Arranger.new()
   game = samples.random_game(seed, max_free: 20)
-  for land in samples.lands(samples.of_game(game)) + [samples.many_copies(seed, 8, layout)] {
+  for land in convert.lands(convert.of_game(game)) + [samples.copies_of_drawings(seed, 8, layout)] {
     arranger.prepare(land)
     standard = pieces.standard_drawing(land, arranger.prints)
     expect standard.is_tidy() and standard.free == land.free
@@ -231,7 +232,7 @@ test "a land's string says how many copies it has of each drawing" {
       for (a, b) in pairs { regions.push([[6 * index + a, 6 * index + b]]) }
     }
 
-    land = samples.of_regions(regions, List.filled(72, 1))
+    land = convert.of_regions(regions, List.filled(72, 1))
     expect string_of(scrambled(land, edit rng)) == string_of(land)
     strings.add(string_of(land))
   }
@@ -241,8 +242,8 @@ test "a land's string says how many copies it has of each drawing" {
 
 // The searches only compare neighbors. The boundary that each of two orders starts at may be apart.
 test "copies of a boundary stay side by side in a land's standard drawing" (seed: u64) {
-  land = packing.unpack(string_of(samples.many_copies(seed, 20, :side_by_side)))
-  for index, region in samples.regions(land) {
+  land = packing.unpack(string_of(samples.copies_of_drawings(seed, 20, :side_by_side)))
+  for index, region in convert.regions(land) {
     if region.size < 20 { continue }
     var shapes = region.map(dots => branches.shape(land, index, dots.map(dot => Size(dot))))
     shapes.dedup()
@@ -252,7 +253,7 @@ test "copies of a boundary stay side by side in a land's standard drawing" (seed
 
 test "a land with many ties gets the same string when it comes up again" (seed: u64) {
   var rng = random.new(seed), canonizer = Canonizer.new(:search)
-  lands = samples.Layout.all.map(layout => samples.many_copies(seed, 6, layout))
+  lands = samples.Layout.all.map(layout => samples.copies_of_drawings(seed, 6, layout))
   for land in lands + lands.map(each => scrambled(each, edit rng)) + lands {
     var output = List<u8>()
     canonizer.add_string(land, edit output)
@@ -268,9 +269,9 @@ test "the ties that a move in each of many loops leaves are settled only once" {
   }
 
   var canonizer = Canonizer.new(:search), mover = Mover.new(3), output = List<u8>(), searches = 0
-  mover.each_successor(samples.of_regions(regions, free), next => {
+  mover.each_successor(convert.of_regions(regions, free), next => {
     canonizer.settler = Settler.new(Purpose.search.max_paths)
-    canonizer.add_string(samples.lands(next)[0], edit output)
+    canonizer.add_string(convert.lands(next)[0], edit output)
     searches += Int(not canonizer.settler.seen.is_empty())
   })
 

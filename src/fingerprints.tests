@@ -1,8 +1,8 @@
-import ./samples
+import ./convert
 
 fn fingerprints_of(shape: Str, free: Str) -> Fingerprints {
   var prints = Fingerprints.new()
-  prints.compute(samples.parse(shape, free))
+  prints.compute(convert.parse(shape, free))
   prints
 }
 

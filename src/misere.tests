@@ -1,5 +1,5 @@
+import ./convert
 import ./model
-import ./samples
 import ./sums { Collector }
 
 fn joined_alone(position: Position, new_dot: Int) -> Sums {
@@ -10,8 +10,8 @@ fn joined_alone(position: Position, new_dot: Int) -> Sums {
 
 // Gives the joined lands, if any are left, and the heap.
 fn joined_text(shape: Str, free: Str, new_dot: Int) -> Text {
-  sums = joined_alone(samples.parse(shape, free), new_dot)
-  lands = sums.lands(0).map(land => samples.shape(packing.unpack(land)))
+  sums = joined_alone(convert.parse(shape, free), new_dot)
+  lands = sums.lands(0).map(land => convert.shape(packing.unpack(land)))
   (lands + ["*{sums.list[0].heap}"]).join(" + ")
 }
 
@@ -42,12 +42,12 @@ test "joining keeps the model's misère value, in every position of these games"
   start = model.start(dots.bytes.map(digit => Int(digit - '0')), new_dot)
   var known = start.all_values(is_misere: true)
   for game, value in copy known {
-    sums = joined_alone(samples.of_game(game), new_dot)
+    sums = joined_alone(convert.of_game(game), new_dot)
     var total = Int(sums.list[0].heap)
     for land in sums.lands(0) {
       whole = packing.unpack(land)
       expect whole.is_tidy()
-      total ^= samples.to_game(whole, new_dot).live_value(edit known, is_misere: true)
+      total ^= convert.to_game(whole, new_dot).live_value(edit known, is_misere: true)
     }
 
     expect total == value

@@ -1,3 +1,4 @@
+import ./convert
 import ./samples
 
 fn successors(land: Position, new_dot: Int = 3) -> List<Position> {
@@ -7,7 +8,7 @@ fn successors(land: Position, new_dot: Int = 3) -> List<Position> {
 }
 
 fn shapes_after(shape: Str, free: Str) -> Text {
-  successors(samples.parse(shape, free)).map(samples.shape).join(" ")
+  successors(convert.parse(shape, free)).map(convert.shape).join(" ")
 }
 
 test shapes_after {
@@ -22,54 +23,56 @@ test shapes_after {
 
 test "a move uses two connections, and the new dot has what its curve leaves" {
   new_dot = each(2, 3)
-  frees = successors(samples.parse("a.b", "21"), new_dot).map(next => next.free)
+  frees = successors(convert.parse("a.b", "21"), new_dot).map(next => next.free)
   expect frees[0] == [0, 1, new_dot - 2] and frees[2] == [1, 0, new_dot - 2]
 }
 
 test "equal dots are counted, and not tried one by one" {
   // A loop encloses from none to five of the other dots, and all joins are alike.
-  expect successors(samples.parse("a.b.c.d.e.f", "333333")).size == 7
+  expect successors(convert.parse("a.b.c.d.e.f", "333333")).size == 7
 }
 
 test "boundaries that look alike but lead to different regions aren't interchangeable" {
   // There are three joins in the first region, and three curves in the others.
-  expect successors(samples.parse("a.b.c|ad|be", "11112")).size == 6
+  expect successors(convert.parse("a.b.c|ad|be", "11112")).size == 6
 }
 
 test "a land's moves lead to the same values as the model's" (seed: u64) {
   game = samples.random_game(seed, max_free: 6)
-  for land in samples.lands(samples.of_game(game)) {
-    found = successors(land, game.new_dot).map(next => samples.to_game(next, game.new_dot).value())
-    expected = samples.to_game(land, game.new_dot).successors().map(next => next.value())
+  for land in convert.lands(convert.of_game(game)) {
+    found = successors(land, game.new_dot).map(next => convert.to_game(next, game.new_dot).value())
+    expected = convert.to_game(land, game.new_dot).successors().map(next => next.value())
     expect Set.of(found) == Set.of(expected)
   }
 }
 
 test "boundaries that only look alike are each tried" (seed: u64) {
   land = samples.look_alikes(seed)
-  expected = samples.to_game(land, 3).successors().map(samples.of_game)
-  expect samples.sums_of(successors(land), :normal) == samples.sums_of(expected, :normal)
+  expected = convert.to_game(land, 3).successors().map(convert.of_game)
+  expect convert.sums_of(successors(land), :normal) == convert.sums_of(expected, :normal)
 }
 
 // Trying each subset of the copies would give 16 times as many cuts.
 test "the moves grow only in step with the copies of a boundary" (seed: u64) {
-  counts = [3, 7].map(count => successors(samples.arranged(samples.copies(seed, count))).size)
+  counts = [3, 7].map(
+    count => successors(convert.arranged(samples.copies_of_a_boundary(seed, count))).size
+  )
   expect counts[1] <= 3 * counts[0]
 }
 
 test "copies that differ a little are each tried" (seed: u64) {
-  land = samples.arranged(samples.copies(seed, branches.many_shared, slips: 0.1))
-  expected = samples.to_game(land, 3).successors().map(samples.of_game)
-  expect samples.sums_of(successors(land), :normal) == samples.sums_of(expected, :normal)
+  land = convert.arranged(samples.copies_of_a_boundary(seed, branches.many_shared, slips: 0.1))
+  expected = convert.to_game(land, 3).successors().map(convert.of_game)
+  expect convert.sums_of(successors(land), :normal) == convert.sums_of(expected, :normal)
 }
 
 fn empty_loops(position: Position) -> Int {
-  samples.regions(position).count(region => region.flatten() is [dot] and position.free[dot] > 50)
+  convert.regions(position).count(region => region.flatten() is [dot] and position.free[dot] > 50)
 }
 
 test "of all the empty loops at a dot, only one is played in" (seed: u64, loops: u8) {
   game = samples.random_game(seed, max_free: 12)
-  var lands = samples.lands(samples.of_game(game))
+  var lands = convert.lands(convert.of_game(game))
   for edit land in lands {
     dot = land.places[0]
     land.free[dot] = 100
@@ -78,7 +81,7 @@ test "of all the empty loops at a dot, only one is played in" (seed: u64, loops:
       land.end_region()
     }
 
-    start = samples.arranged(land)
+    start = convert.arranged(land)
     expect successors(start).count(next => empty_loops(next) < empty_loops(start)) == 1
   }
 }

@@ -1,67 +1,8 @@
-// Positions for the tests, and conversions between them and the model's games.
+// Makes games and lands for the tests.
 import random
+import ./convert
 import ./model { Game }
-import ./packing
 import ./position { Position }
-import ./rules { Ending }
-import ./simplify { Simplifier }
-import ./sums { Collector, Sums }
-
-// Reads a position such as "abac.d|bd". The dots are a, b, c and so on, a period ends a boundary,
-// and a bar ends a region. `free` has a digit for each dot's free connections.
-pub fn parse(shape: Str, free: Str) -> Position {
-  var position = Position { free: free.bytes.map(digit => Size(digit - '0')) }
-  for region in shape.split('|') {
-    for boundary in region.split('.') {
-      position.add_boundary(boundary.bytes.map(letter => Size(letter - 'a')))
-    }
-
-    position.end_region()
-  }
-
-  position
-}
-
-pub fn shape(position: Position) -> Text {
-  regions(position)
-    .map(region => region.map(dots => dots.map(dot => u8(dot + 97)).utf8_lossy()).join("."))
-    .join("|")
-}
-
-pub fn regions(position: Position) -> List<model.Region> {
-  List.filled_by(position.region_count(), region => {
-    first = position.first_boundary(region)
-    List.filled_by(position.boundary_limit(region) - first, offset => {
-      position.boundary(first + offset).map(dot => Int(dot))
-    })
-  })
-}
-
-pub fn of_game(game: Game) -> Position {
-  free = List.filled_by(game.ends.size, dot => Size(game.capacities[dot] - game.ends[dot]))
-  of_regions(game.regions, free)
-}
-
-pub fn of_regions(all_regions: [model.Region], free: [Size]) -> Position {
-  var position = Position { free: free.list() }
-  for region in all_regions {
-    for boundary in region { position.add_boundary(boundary.map(dot => Size(dot))) }
-    position.end_region()
-  }
-
-  position
-}
-
-// The model has to know which dots have curves, so each is given one curve end that's already paid
-// for.
-pub fn to_game(position: Position, new_dot: Int) -> Game {
-  Game {
-    capacities: position.free.map(free => free + 1),
-    ends: List.filled(position.free.size, 1),
-    regions: regions(position),
-    new_dot,
-  }
-}
 
 // Starts with up to six dots of mixed capacities, and plays at random until there are at most
 // `max_free` free connections in reach.
@@ -87,12 +28,6 @@ fn free_in_reach(game: Game) -> Int {
   dots.keys().sum(dot => game.capacities[dot] - game.ends[dot])
 }
 
-pub fn lands(position: Position) -> List<Position> {
-  var found = List<Position>(), simplifier = Simplifier.new()
-  simplifier.each_land(position, land => found.push(land))
-  found
-}
-
 // Returns a land with a few boundaries in one region, which are alike enough to be mistaken for
 // each other or for their mirror images. Random play seldom leaves such a region.
 pub fn look_alikes(seed: u64) -> Position {
@@ -111,16 +46,17 @@ pub fn look_alikes(seed: u64) -> Position {
     free.push(rng.between(1, 3))
   }
 
-  lands(of_regions(all_regions, free))[0]
+  convert.lands(convert.of_regions(all_regions, free))[0]
 }
 
 // Returns a land whose first region has a dot with two free connections, and copies of one boundary
 // of a random game, each with the regions behind it. With `slips` above 0, that's the chance that a
 // copy is mirrored, and that each of its dots has one more free connection.
-pub fn copies(seed: u64, count: Int, slips: F64 = 0.0) -> Position {
+pub fn copies_of_a_boundary(seed: u64, count: Int, slips: F64 = 0.0) -> Position {
   var rng = random.new(seed), free: List<Size> = [2], all_regions: List<model.Region> = [[[0]]]
-  land = lands(of_game(random_game(seed, max_free: 8))).first() else parse("a", "2")
-  var behind = regions(land)
+  land = convert.lands(convert.of_game(random_game(seed, max_free: 8))).first()
+    else convert.parse("a", "2")
+  var behind = convert.regions(land)
   boundary = behind.remove(rng.below(behind.size))[0]
   for _ in 0..count {
     own = boundary.map(dot => free.size + dot)
@@ -132,21 +68,7 @@ pub fn copies(seed: u64, count: Int, slips: F64 = 0.0) -> Position {
     for had in land.free { free.push(had + Int(rng.chance(slips))) }
   }
 
-  lands(of_regions(all_regions, free))[0]
-}
-
-// Returns the land as the searches get it, in its canonical order.
-pub fn arranged(land: Position) -> Position {
-  var sums = Sums {}, collector = Collector.new(:normal, :search)
-  collector.add(edit sums, land, 0)
-  packing.unpack(sums.lands(0)[0])
-}
-
-// Returns the different simplified positions among these, each as its lands' canonical strings.
-pub fn sums_of(positions: [Position], ending: Ending) -> Set<List<List<u8>>> {
-  var sums = Sums {}, collector = Collector.new(ending, :search)
-  for position in positions { collector.add(edit sums, position, 0) }
-  Set.of(List.filled_by(sums.list.size, index => sums.lands(index).map(land => land.list())))
+  convert.lands(convert.of_regions(all_regions, free))[0]
 }
 
 // Returns a small drawing, whose outside is its first boundary. Half are rings of dots that all
@@ -155,7 +77,7 @@ pub fn sums_of(positions: [Position], ending: Ending) -> Set<List<List<u8>>> {
 fn small_drawing(edit rng: random.Rng) -> Position {
   if rng.chance(0.5) {
     game = random_game(u64(rng.below(1 << 32)), max_free: 10)
-    return lands(of_game(game)).first() else parse("a", "2")
+    return convert.lands(convert.of_game(game)).first() else convert.parse("a", "2")
   }
 
   (width, count, has_center) = (rng.between(1, 3), rng.between(2, 3), rng.chance(0.5))
@@ -168,19 +90,20 @@ fn small_drawing(edit rng: random.Rng) -> Position {
   }
 
   free.push(1)
-  of_regions(all_regions, free)
+  convert.of_regions(all_regions, free)
 }
 
 pub type Layout = side_by_side | nested | scattered | round_a_dot | in_loops | in_a_ring
 
 // Returns a land with copies of one or two small drawings, and some of their mirror images.
-pub fn many_copies(seed: u64, count: Int, layout: Layout) -> Position {
+pub fn copies_of_drawings(seed: u64, count: Int, layout: Layout) -> Position {
   var rng = random.new(seed), free: List<Size> = List.filled(count, 2)
   var all_regions: List<model.Region> = [[[0]]]
   drawings = List.filled_by(rng.between(1, 2), _ => small_drawing(edit rng))
   for index in 0..count {
     drawing = drawings[rng.below(drawings.size)]
-    var added = regions(drawing).map(region => region.map(dots => dots.map(dot => free.size + dot)))
+    var added =
+      convert.regions(drawing).map(region => region.map(dots => dots.map(dot => free.size + dot)))
     free.extend(drawing.free)
     var outside = added.remove(0)
     if rng.chance(0.5) { outside = outside.map(dots => dots.reversed()) }
@@ -196,5 +119,5 @@ pub fn many_copies(seed: u64, count: Int, layout: Layout) -> Position {
     all_regions.append(added)
   }
 
-  lands(of_regions(all_regions, free))[0]
+  convert.lands(convert.of_regions(all_regions, free))[0]
 }

@@ -1,3 +1,4 @@
+import ./convert
 import ./model
 import ./reference { Reference }
 import ./samples
@@ -5,7 +6,7 @@ import ./samples
 const roomy = 1 << 20
 
 fn start_of(count: Int, capacity: Int) -> Position {
-  samples.of_game(model.start(List.filled(count, capacity), 3))
+  convert.of_game(model.start(List.filled(count, capacity), 3))
 }
 
 // Applegate, Jacobson and Sleator, "Computer Analysis of Sprouts" (1991), give the winners. Lemoine
@@ -19,7 +20,7 @@ test "the published values of Sprouts" {
 test "the plain search finds the model's value" (seed: u64) {
   game = samples.random_game(seed, max_free: 6)
   var plain = Reference.new(Capacity(game.new_dot), roomy)
-  expect plain.value(samples.of_game(game)) == game.value()
+  expect plain.value(convert.of_game(game)) == game.value()
 }
 
 // The model is too slow for these games, but it can make one move. If this holds of every game,
@@ -27,8 +28,8 @@ test "the plain search finds the model's value" (seed: u64) {
 test "a value is the least that none of the model's moves leads to" (seed: u64, max_free: u8) {
   game = samples.random_game(seed, max_free: 7 + Int(max_free) % 6)
   var plain = Reference.new(Capacity(game.new_dot), roomy)
-  values = game.successors().map(next => plain.value(samples.of_game(next)))
-  expect plain.value(samples.of_game(game)) == model.least_missing(values)
+  values = game.successors().map(next => plain.value(convert.of_game(next)))
+  expect plain.value(convert.of_game(game)) == model.least_missing(values)
 }
 
 // With no room for a record, one of these games can take 30 million visits.
@@ -37,7 +38,7 @@ test "a table that forgets gives the same value" (seed: u64) {
   game = samples.random_game(seed, max_free: 10)
   var plain = Reference.new(Capacity(game.new_dot), roomy)
   var forgetful = Reference.new(Capacity(game.new_dot), each(64, 512))
-  expect forgetful.value(samples.of_game(game)) == plain.value(samples.of_game(game))
+  expect forgetful.value(convert.of_game(game)) == plain.value(convert.of_game(game))
 }
 
 test "when each move uses up two dots, only their number matters" {

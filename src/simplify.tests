@@ -1,7 +1,8 @@
+import ./convert
 import ./samples
 
 fn simplified(shape: Str, free: Str) -> Text {
-  samples.lands(samples.parse(shape, free)).map(samples.shape).join(" + ")
+  convert.lands(convert.parse(shape, free)).map(convert.shape).join(" + ")
 }
 
 test simplified {
@@ -27,8 +28,8 @@ test simplified {
 test "the XOR of the lands' values is the value of the whole game" (seed: u64) {
   game = samples.random_game(seed, max_free: 6)
   var total = 0
-  for land in samples.lands(samples.of_game(game)) {
-    total ^= samples.to_game(land, game.new_dot).value()
+  for land in convert.lands(convert.of_game(game)) {
+    total ^= convert.to_game(land, game.new_dot).value()
   }
 
   expect total == game.value()

@@ -1,3 +1,4 @@
+import ./convert
 import ./model
 import ./reference { Reference }
 import ./samples
@@ -5,7 +6,7 @@ import ./samples
 const roomy = 1 << 20
 
 fn start_of(count: Int, capacity: Int) -> Position {
-  samples.of_game(model.start(List.filled(count, capacity), 3))
+  convert.of_game(model.start(List.filled(count, capacity), 3))
 }
 
 test "the published values of Sprouts" {
@@ -17,28 +18,28 @@ test "the published values of Sprouts" {
 test "the solver finds the model's value" (seed: u64) {
   game = samples.random_game(seed, max_free: 6)
   var solver = Solver.new(Capacity(game.new_dot), roomy, :normal)
-  expect solver.value(samples.of_game(game)) == game.value()
+  expect solver.value(convert.of_game(game)) == game.value()
 }
 
 test "the solver finds the plain search's value" (seed: u64, max_free: u8) {
   game = samples.random_game(seed, max_free: 7 + Int(max_free) % 7)
   var solver = Solver.new(Capacity(game.new_dot), roomy, :normal)
   var plain = Reference.new(Capacity(game.new_dot), roomy)
-  expect solver.value(samples.of_game(game)) == plain.value(samples.of_game(game))
+  expect solver.value(convert.of_game(game)) == plain.value(convert.of_game(game))
 }
 
 test "a value is the least that none of the model's moves leads to" (seed: u64, max_free: u8) {
   game = samples.random_game(seed, max_free: 7 + Int(max_free) % 6)
   var solver = Solver.new(Capacity(game.new_dot), roomy, :normal)
-  values = game.successors().map(next => solver.value(samples.of_game(next)))
-  expect solver.value(samples.of_game(game)) == model.least_missing(values)
+  values = game.successors().map(next => solver.value(convert.of_game(next)))
+  expect solver.value(convert.of_game(game)) == model.least_missing(values)
 }
 
 test "a table that forgets gives the same value" (seed: u64) {
   game = samples.random_game(seed, max_free: 10)
   var solver = Solver.new(Capacity(game.new_dot), roomy, :normal)
   var forgetful = Solver.new(Capacity(game.new_dot), each(64, 512), :normal)
-  expect forgetful.value(samples.of_game(game)) == solver.value(samples.of_game(game))
+  expect forgetful.value(convert.of_game(game)) == solver.value(convert.of_game(game))
 }
 
 test "the plain search takes over when there are too many dots" {
@@ -58,7 +59,7 @@ test "the plain search takes over when a dot has too many free connections" {
 // There are 63 dots, which fit, until a move joins the two that have room for more.
 test "the plain search takes over in the middle of a search" {
   set_time_limit(120s)
-  position = samples.of_game(model.start(List.filled_by(63, dot => max(dot - 59, 1)), 3))
+  position = convert.of_game(model.start(List.filled_by(63, dot => max(dot - 59, 1)), 3))
   var solver = Solver.new(3, roomy, :normal)
   expect not solver.is_lost(position) and solver.engine is :plain(_)
 }
@@ -149,7 +150,7 @@ test "every position of these games has the model's value, in both searches" {
   var solver = Solver.new(Capacity(new_dot), roomy, :normal)
   var plain = Reference.new(Capacity(new_dot), roomy)
   for game, value in model.start(dots.bytes.map(digit => Int(digit - '0')), new_dot).all_values() {
-    position = samples.of_game(game)
+    position = convert.of_game(game)
     expect solver.value(position) == value and plain.value(position) == value
   }
 }
@@ -169,14 +170,14 @@ test "a row of dots with dead ends has the published winner of misère Kayles" {
 test "the solver finds the model's misère value" (seed: u64) {
   game = samples.random_game(seed, max_free: 6)
   var solver = Solver.new(Capacity(game.new_dot), roomy, :misere)
-  expect solver.value(samples.of_game(game)) == game.value(is_misere: true)
+  expect solver.value(convert.of_game(game)) == game.value(is_misere: true)
 }
 
 test "a misère value follows from those that the model's moves lead to" (seed: u64, max_free: u8) {
   game = samples.random_game(seed, max_free: 7 + Int(max_free) % 6)
   var solver = Solver.new(Capacity(game.new_dot), roomy, :misere)
-  values = game.successors().map(next => solver.value(samples.of_game(next)))
-  expect solver.value(samples.of_game(game)) == model.value_before(values, is_misere: true)
+  values = game.successors().map(next => solver.value(convert.of_game(next)))
+  expect solver.value(convert.of_game(game)) == model.value_before(values, is_misere: true)
 }
 
 test "a table that forgets gives the same misère value" (seed: u64) {
@@ -185,7 +186,7 @@ test "a table that forgets gives the same misère value" (seed: u64) {
   limit = each(64, 512)
   var solver = Solver.new(Capacity(game.new_dot), roomy, :misere)
   var forgetful = Solver.new(Capacity(game.new_dot), limit, :misere)
-  expect forgetful.value(samples.of_game(game)) == solver.value(samples.of_game(game))
+  expect forgetful.value(convert.of_game(game)) == solver.value(convert.of_game(game))
   expect forgetful.stats().bytes <= limit
 }
 
@@ -202,6 +203,6 @@ test "every position of these games has the model's misère value" {
   start = model.start(dots.bytes.map(digit => Int(digit - '0')), new_dot)
   var solver = Solver.new(Capacity(new_dot), roomy, :misere)
   for game, value in start.all_values(is_misere: true) {
-    expect solver.value(samples.of_game(game)) == value
+    expect solver.value(convert.of_game(game)) == value
   }
 }

@@ -1,10 +1,10 @@
-import ./samples
+import ./convert
 
 // Every dot has two free connections.
 fn collected(shapes: [Str], heap: Size = 0, ending: Ending = :normal) -> Sums {
   var collector = Collector.new(ending, :search), sums = Sums {}
   for shape in shapes {
-    collector.add(edit sums, samples.parse(shape, "22222222"), heap)
+    collector.add(edit sums, convert.parse(shape, "22222222"), heap)
   }
 
   sums
@@ -42,7 +42,7 @@ test "sums with other lands or another heap are told apart" {
 }
 
 test "a position that hashes like an earlier one is kept" {
-  position = samples.parse("abc", "222")
+  position = convert.parse("abc", "222")
   var collector = Collector.new(:normal, :search), sums = Sums {}
   collector.add(edit sums, position, 0)
 

@@ -1,5 +1,5 @@
 import random
-import /src/samples
+import /src/convert
 import ./examples
 
 fn hash_of(land: [Cell]) -> u32 {
@@ -18,6 +18,6 @@ test "a land has one hash, however it's drawn" (seed: u64, max_free: u8) {
 
 test "the same dots, differently arranged, hash differently" {
   shapes = ["abcd", "acbd", "ab.cd", "ac.bd", "a.bcd", "abac.d", "abc|cd", "abc|ad"]
-  hashes = shapes.map(shape => hash_of(examples.cells_of(samples.parse(shape, "1122"))))
+  hashes = shapes.map(shape => hash_of(examples.cells_of(convert.parse(shape, "1122"))))
   expect Set.of(hashes).size == shapes.size
 }

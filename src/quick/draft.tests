@@ -1,10 +1,11 @@
-import /src/samples
+import /src/convert
 import /src/reference { Reference }
+import /src/samples
 import ./examples
 
 // Dots are named in the order of their first places, and a pendant is in capitals.
 fn simplified(shape: Str, free: Str, new_dot: Int) -> Text {
-  outcome = examples.simplified(examples.cells_of(samples.parse(shape, free)), new_dot)
+  outcome = examples.simplified(examples.cells_of(convert.parse(shape, free)), new_dot)
   var terms = examples.lands_in(outcome).map(land => {
     var text = ""
     for cell in land {
@@ -45,11 +46,11 @@ test simplified {
 test "simplifying keeps the model's value" (seed: u64) {
   game = samples.random_game(seed, max_free: 6)
   var total = 0
-  for land in samples.lands(samples.of_game(game)) {
+  for land in convert.lands(convert.of_game(game)) {
     outcome = examples.simplified(examples.cells_of(land), game.new_dot)
     total ^= outcome.heap
     for part in examples.lands_in(outcome) {
-      total ^= samples.to_game(examples.position_of(part), game.new_dot).value()
+      total ^= convert.to_game(examples.position_of(part), game.new_dot).value()
     }
   }
 
@@ -59,7 +60,7 @@ test "simplifying keeps the model's value" (seed: u64) {
 test "simplifying keeps the plain search's value" (seed: u64) {
   game = samples.random_game(seed, max_free: 11)
   var plain = Reference.new(u32(game.new_dot), 1 << 20)
-  for land in samples.lands(samples.of_game(game)) {
+  for land in convert.lands(convert.of_game(game)) {
     outcome = examples.simplified(examples.cells_of(land), game.new_dot)
     expect examples.plain_value(outcome, edit plain) == plain.value(land)
   }

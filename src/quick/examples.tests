@@ -1,9 +1,10 @@
 // Lands in cells for the tests, and conversions back to the plain code's positions.
 import random
+import /src/convert
 import /src/packing { Packer }
 import /src/position { Position }
-import /src/samples
 import /src/reference { Reference }
+import /src/samples
 import ./cells { Cell, dot_of, free_of }
 import ./draft { Draft, Outcome }
 import ./ordering { Orderer }
@@ -48,7 +49,7 @@ pub fn lands_in(outcome: Outcome) -> List<List<Cell>> {
 // Returns the fully simplified lands of a random game, and its new dots' capacity.
 pub fn random_lands(seed: u64, max_free: Int) -> (List<List<Cell>>, Int) {
   game = samples.random_game(seed, max_free)
-  lands = samples.lands(samples.of_game(game))
+  lands = convert.lands(convert.of_game(game))
   (lands.flat_map(land => lands_in(simplified(cells_of(land), game.new_dot))), game.new_dot)
 }
 

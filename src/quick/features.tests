@@ -1,5 +1,5 @@
 import random
-import /src/samples
+import /src/convert
 import ./examples
 
 fn features_of(land: [Cell]) -> Features {
@@ -9,7 +9,7 @@ fn features_of(land: [Cell]) -> Features {
 }
 
 test "a land's features, worked by hand" {
-  outcome = examples.simplified(examples.cells_of(samples.parse("ab.c|ad", "1232")), 2)
+  outcome = examples.simplified(examples.cells_of(convert.parse("ab.c|ad", "1232")), 2)
   features = features_of(outcome.land(0))
   expect features.ends == [7, 14] and features.links == [(0, 1)] and features.parity == 0
 

@@ -3,10 +3,10 @@
 import random
 import /src/board { Board, Move }
 import /src/canonical { Canonizer }
+import /src/convert
 import /src/model { Region }
 import /src/position { Position }
 import /src/rules { Capacity, Group, Rules }
-import /src/samples
 import ./cells
 
 fn fits(land: Position) -> Bool {
@@ -28,7 +28,7 @@ pub fn grown(seed: u64, dots: Group, new_dot: Capacity) -> Position {
     to = rng.choice((if others.size > 2 { others } else { boundaries }).flatten()) else continue
     var next = copy board
     next.play(Move { from, to }) catch _ { continue }
-    land = samples.lands(Position.of_board(next)).max_by(each => each.places.size) else continue
+    land = convert.lands(Position.of_board(next)).max_by(each => each.places.size) else continue
     is_progress =
       (land.places.size, -land.boundary_count()) > (largest.places.size, -largest.boundary_count())
     if is_progress and fits(land) { (board, largest) = (next, land) }
@@ -43,7 +43,7 @@ pub fn at_the_limits() -> Position {
   dots = List.filled_by(63, dot => dot)
   around = dots.filter(dot => dot % 2 == 0) + dots.filter(dot => dot % 2 == 1).reversed()
   cycles = List.filled_by(61, first => dots[first..first + 3].list()) + [around, dots[..4].list()]
-  samples.of_regions(
+  convert.of_regions(
     cycles.map(cycle => List.filled(1, cycle)),
     dots.map(dot => Size([1, 2, 1, 63, 3][dot % 5])),
   )
@@ -55,15 +55,15 @@ pub data Folded { lands: List<List<u8>>, heap: Int }
 // Takes the steps that draft.stet describes, on plain lists and until none is left.
 pub fn folded(position: Position, new_dot: Int, heap: Int = 0) -> Folded {
   var result = Folded { lands: [], heap }, canonizer = Canonizer.new(:search)
-  for land in samples.lands(position) {
-    var regions = samples.regions(land), free = copy land.free
+  for land in convert.lands(position) {
+    var regions = convert.regions(land), free = copy land.free
     var region_counts = List.filled(free.size, 0)
     for region in regions {
       for dot in Set.of(region.flatten()) { region_counts[dot] += 1 }
     }
 
     if regions.size == 1 and Set.of(land.places).keys().sum(dot => free[dot]) <= 3 {
-      result.heap ^= samples.to_game(land, new_dot).value()
+      result.heap ^= convert.to_game(land, new_dot).value()
       continue
     }
 
@@ -73,7 +73,7 @@ pub fn folded(position: Position, new_dot: Int, heap: Int = 0) -> Folded {
 
     result.lands.push([])
     canonizer.add_string(
-      samples.of_regions(regions, free),
+      convert.of_regions(regions, free),
       edit result.lands[result.lands.size - 1],
     )
   }

@@ -1,6 +1,6 @@
 import random
 import /src/canonical { Canonizer }
-import /src/samples
+import /src/convert
 import ./examples
 
 fn plain_string(land: [Cell]) -> List<u8> {
@@ -42,7 +42,7 @@ test "a symmetric land has one order" {
     "ab.cd.ef|ab|cd|ef",
   )
   var rng = random.new(1)
-  land = examples.cells_of(samples.parse(shape, "1".repeat(8)))
+  land = examples.cells_of(convert.parse(shape, "1".repeat(8)))
   for _ in 0..20 {
     expect examples.in_order(examples.scrambled(land, edit rng)) == examples.in_order(land)
   }
@@ -52,7 +52,7 @@ test "a symmetric land has one order" {
 test "a region's boundaries keep their directions among themselves" {
   var rng = random.new(1)
   shape = each("abc.def", "abc.fed", "abc.def.ghi", "abc.def.ihg", "abc.fed|ag|dh")
-  land = examples.cells_of(samples.parse(shape, "123124134"))
+  land = examples.cells_of(convert.parse(shape, "123124134"))
   for _ in 0..10 {
     expect plain_string(examples.in_order(examples.scrambled(land, edit rng))) == plain_string(land)
   }

@@ -1,8 +1,9 @@
+import /src/convert
 import /src/moves { Mover }
 import /src/position { Position }
+import /src/reference { Reference }
 import /src/rules { Group }
 import /src/samples
-import /src/reference { Reference }
 import ./examples
 import ./large_lands { Folded }
 import ./strings
@@ -14,7 +15,7 @@ fn outcomes(land: [Cell], new_dot: Int = 3) -> List<Outcome> {
 }
 
 fn move_count(shape: Str, free: Str) -> Int {
-  [land] = examples.lands_in(examples.simplified(examples.cells_of(samples.parse(shape, free)), 3))
+  [land] = examples.lands_in(examples.simplified(examples.cells_of(convert.parse(shape, free)), 3))
     else panic("an example is one land")
   outcomes(land).size
 }
@@ -36,15 +37,15 @@ test "a land's moves lead to the same values as the model's" (seed: u64, max_fre
   var plain = Reference.new(Capacity(new_dot), 1 << 20)
   for land in lands {
     found = outcomes(land, new_dot).map(outcome => examples.plain_value(outcome, edit plain))
-    expected = samples.to_game(examples.position_of(land), new_dot)
+    expected = convert.to_game(examples.position_of(land), new_dot)
       .successors()
-      .map(next => Int(plain.value(samples.of_game(next))))
+      .map(next => Int(plain.value(convert.of_game(next))))
     expect Set.of(found) == Set.of(expected)
   }
 }
 
 test "a visit that fails leaves the splicer fit for another land" {
-  land = examples.cells_of(samples.parse("ab.c.d", "2233"))
+  land = examples.cells_of(convert.parse("ab.c.d", "2233"))
   stop = each(0..12)
   var splicer = Splicer.new(3), count = 0, found = List<List<List<Cell>>>()
   splicer.each_outcome(land, _ => {
@@ -84,7 +85,7 @@ fn expect_plain_moves(position: Position, new_dot: Int) {
 
 test "a land's moves lead to the same positions as the plain search's" (seed: u64, max_free: u8) {
   game = samples.random_game(seed, max_free: Int(max_free) % 24)
-  for land in samples.lands(samples.of_game(game)) { expect_plain_moves(land, game.new_dot) }
+  for land in convert.lands(convert.of_game(game)) { expect_plain_moves(land, game.new_dot) }
 }
 
 test "so do the moves of a large land" {
@@ -110,14 +111,17 @@ test "so do the moves among boundaries that look alike" (seed: u64, is_spent: Bo
 }
 
 test "so do the moves among copies that differ a little" (seed: u64, is_spent: Bool) {
-  land = samples.arranged(samples.copies(seed, branches.many_shared, slips: 0.1))
+  land = convert.arranged(samples.copies_of_a_boundary(seed, branches.many_shared, slips: 0.1))
   expect_plain_moves(land, if is_spent { 2 } else { 3 })
 }
 
 // Trying each subset of the copies would give 16 times as many cuts.
 test "the moves grow only in step with the copies of a boundary" (seed: u64) {
   counts = [3, 7].map(count => {
-    start = examples.simplified(examples.cells_of(samples.arranged(samples.copies(seed, count))), 3)
+    start = examples.simplified(
+      examples.cells_of(convert.arranged(samples.copies_of_a_boundary(seed, count))),
+      3,
+    )
     examples.lands_in(start).sum(land => outcomes(examples.in_order(land)).size)
   })
 
@@ -125,6 +129,6 @@ test "the moves grow only in step with the copies of a boundary" (seed: u64) {
 }
 
 test "a branch with a pendant isn't taken for one with a plain dot there" {
-  land = samples.parse("a.b.c.d.e.f.g|ahi|bjk|clm|dno|epq|frs|it|ku|mv", "1111112313131313131111")
+  land = convert.parse("a.b.c.d.e.f.g|ahi|bjk|clm|dno|epq|frs|it|ku|mv", "1111112313131313131111")
   expect_plain_moves(land, 3)
 }

@@ -1,5 +1,5 @@
 import /src/bits { Reader }
-import /src/samples
+import /src/convert
 import ./examples
 
 fn packed(land: [Cell]) -> List<u8> {
@@ -43,11 +43,11 @@ test "the format, worked by hand" {
   // of a boundary, and a dot with three and the end of the region.
   in_order = "001 0  100 0  011 10  010 11  000000".replace(" ", "")
   expected = in_order.bytes.chunks(8).map(byte => u8(byte.reversed().parse_digits(2) else -1))
-  expect packed(examples.cells_of(samples.parse("aba.c", "123"))) == expected
+  expect packed(examples.cells_of(convert.parse("aba.c", "123"))) == expected
 }
 
 test "a dot can have many places, and the most free connections" {
-  var position = samples.parse("abacad|ab|ace", "11111")
+  var position = convert.parse("abacad|ab|ace", "11111")
   position.free[0] = cells.max_free
   land = examples.cells_of(position)
   expect unpack(packed(land)) == land
@@ -62,6 +62,6 @@ test "a string unpacks to its land" (seed: u64, max_free: u8) {
 }
 
 test "a land isn't packable until its dots are numbered as they come" {
-  land = examples.cells_of(samples.parse("ab.c", "123"))
+  land = examples.cells_of(convert.parse("ab.c", "123"))
   expect is_packable(land) and not is_packable(land[1..]) and not is_packable(land[..2])
 }
