@@ -2,14 +2,15 @@ import random
 import ./branches
 import ./convert
 import ./model { Game }
-import ./rules { Capacity, Group, Rules }
+import ./rules { Capacity }
+import ./samples { board_of, roomy }
 
 // Starts with up to five dots, and plays at random until at most a few free connections are left.
 // It chooses from `distinct_moves`, so each different position is as likely as the next.
 fn board_by_listed_moves(seed: u64, max_free: Int) -> Board {
   var rng = random.new(seed)
-  groups = List.filled_by(rng.below(5) + 1, _ => Group { count: 1, capacity: u32(rng.below(7)) })
-  var board = Board.new(Rules.new(groups, if rng.below(4) == 0 { 2 } else { 3 }))
+  capacities = List.filled_by(rng.between(1, 5), _ => rng.below(7))
+  var board = board_of(capacities, if rng.below(4) == 0 { 2 } else { 3 })
   while board.dots.sum(dot => dot.free()) > max_free {
     move = rng.choice(distinct_moves(board, :normal).0) else break
     board.play(move)
@@ -22,9 +23,8 @@ fn board_by_listed_moves(seed: u64, max_free: Int) -> Board {
 // left. It asks only the board what's legal, so it also plays moves that `distinct_moves` skips.
 fn board_by_trial(seed: u64, max_free: Int) -> Board {
   var rng = random.new(seed)
-  groups =
-    List.filled_by(rng.between(1, 4), _ => Group { count: 1, capacity: u32(rng.between(2, 6)) })
-  var board = Board.new(Rules.new(groups, if rng.chance(0.25) { 2 } else { 3 }))
+  capacities = List.filled_by(rng.between(1, 4), _ => rng.between(2, 6))
+  var board = board_of(capacities, if rng.chance(0.25) { 2 } else { 3 })
   for _ in 0..1000 {
     if board.dots.sum(dot => dot.free()) <= max_free { break }
     left: List<Size> = List.filled_by(rng.below(2), _ => rng.below(board.dots.size))
@@ -52,17 +52,15 @@ test "the moves lead to the model's positions, once each" (seed: u64, max_free: 
 }
 
 test "untouched dots of different capacities are each tried" {
-  capacity = u32(each(2..12))
-  board = Board.new(
-    Rules.new([Group { count: 1, capacity }, Group { count: 1, capacity: capacity + 1 }], 3)
-  )
+  capacity = each(2..12)
+  board = board_of([capacity, capacity + 1])
   curves = distinct_moves(board, :normal).0.map(move => (move.from, move.to))
   expect curves.sorted() == [(0, 0), (0, 1), (1, 1)]
 }
 
 test "the winning moves are those that the model says win" (seed: u64) {
   board = board_by_listed_moves(seed, 6)
-  var solver = Solver.new(board.new_dot, 1 << 20, :normal)
+  var solver = Solver.new(board.new_dot, roomy, :normal)
   expected = distinct_moves(board, :normal).0
     .filter(move => { game_of(position_after(board, move), board).value() == 0 })
 
@@ -73,7 +71,7 @@ test "the winning moves are those that the model says win" (seed: u64) {
 
 test "whoever follows the advice draws the last curve" (seed: u64) {
   var rng = random.new(seed), board = board_by_listed_moves(seed, 12)
-  var solver = Solver.new(board.new_dot, 1 << 20, :normal)
+  var solver = Solver.new(board.new_dot, roomy, :normal)
   var is_winners_turn = not solver.is_lost(Position.of_board(board))
   while not game_of(Position.of_board(board), board).successors().is_empty() {
     expect not board.is_over()
@@ -90,10 +88,6 @@ test "whoever follows the advice draws the last curve" (seed: u64) {
 
 // Random curves on a few dots, which leave at most one live boundary in the first region.
 data Drawing { capacities: List<Int>, new_dot: Capacity, moves: List<Move> }
-
-fn board_of(capacities: [Int], new_dot: Capacity) -> Board {
-  Board.new(Rules.new(capacities.map(each => Group { count: 1, capacity: u32(each) }), new_dot))
-}
 
 fn random_drawing(edit rng: random.Rng) -> Drawing {
   capacities = List.filled_by(rng.between(1, 3), _ => rng.between(1, 4))
@@ -166,7 +160,7 @@ test "a boundary isn't taken for its mirror image" {
 
 test "in misère play, the winning moves are the model's, one for each sum of lands" (seed: u64) {
   board = board_by_listed_moves(seed, 7)
-  var solver = Solver.new(board.new_dot, 1 << 20, :misere), known = Map<Game, Int>()
+  var solver = Solver.new(board.new_dot, roomy, :misere), known = Map<Game, Int>()
   lost = game_of(Position.of_board(board), board)
     .successors()
     .filter(next => next.live_value(edit known, is_misere: true) == 0)
@@ -181,7 +175,7 @@ test "in misère play, the winning moves are the model's, one for each sum of la
 
 test "in misère play, whoever follows the advice never draws the last curve" (seed: u64) {
   var rng = random.new(seed), board = board_by_listed_moves(seed, 12)
-  var solver = Solver.new(board.new_dot, 1 << 20, :misere)
+  var solver = Solver.new(board.new_dot, roomy, :misere)
   var is_winners_turn = not solver.is_lost(Position.of_board(board))
   while not game_of(Position.of_board(board), board).successors().is_empty() {
     expect not board.is_over()
@@ -208,7 +202,7 @@ fn without_place_numbers(text: Str) -> Text {
 
 // Returns the moves that are advised, or none if the position is lost or the game is over.
 fn advised_moves(board: Board, ending: Ending, extent: Extent, spelling: Spelling) -> List<Text> {
-  var solver = Solver.new(board.new_dot, 1 << 20, ending)
+  var solver = Solver.new(board.new_dot, roomy, ending)
   if solver.is_lost(Position.of_board(board)) { return [] }
   match for_winner(board, edit solver, extent, spelling) {
     :no_move_left => []

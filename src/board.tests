@@ -1,10 +1,6 @@
 import random
 import ./model { Game }
-import ./rules { Group }
-
-fn board_of(capacities: [Int], new_dot: Capacity = 3) -> Board {
-  Board.new(Rules.new(capacities.map(each => Group { count: 1, capacity: u32(each) }), new_dot))
-}
+import ./samples { board_of }
 
 fn Board.regions(self) -> List<model.Region> {
   List.filled_by(@region_count, region => {

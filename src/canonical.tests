@@ -7,7 +7,6 @@ import ./moves { Mover }
 import ./packing
 import ./pieces
 import ./quick/large_lands
-import ./rules { Group }
 import ./samples
 
 fn string_of(land: Position, max_paths: Size = Purpose.search.max_paths) -> List<u8> {
@@ -86,7 +85,7 @@ test "a string unpacks to the land that it was made from" (seed: u64) {
 // An arrangement keeps the dots' numbers, so no renaming has to be searched for.
 test "a large land is only rearranged, and has one string" (seed: u64) {
   var rng = random.new(seed), arranger = Arranger.new(), choices = Choices.new()
-  dots = Group { count: u32(rng.between(10, 63)), capacity: u32(rng.between(3, 8)) }
+  dots = List.filled(rng.between(10, 63), rng.between(3, 8))
   land = large_lands.grown(seed, dots, u32(rng.between(2, 3)))
   arranger.prepare(land)
   arranger.arrange(land, edit choices)

@@ -1,9 +1,9 @@
 import random
-import ./rules { Group, Rules }
+import ./samples { board_of }
 
 // Three dots, after a curve from the first to the second.
 fn sample() -> Board {
-  var board = Board.new(Rules.new([Group { count: 3, capacity: 3 }], 3))
+  var board = board_of([3, 3, 3])
   board.play(Move { from: 0, to: 1 })
   board
 }
@@ -31,7 +31,7 @@ test "a move that can't be read is refused" {
 
 // Region 1 is (1.1 4.2) (3), and region 2 is (2) (4.1 1.2).
 fn looped() -> Board {
-  var board = Board.new(Rules.new([Group { count: 3, capacity: 3 }], 3))
+  var board = board_of([3, 3, 3])
   board.play(Move { from: 0, to: 0, left: [1] })
   board
 }
@@ -85,8 +85,8 @@ fn can_play(board: Board, text: Str) -> Bool {
 
 test "a move means the first way to write it in full that can be played" (seed: u64) {
   var rng = random.new(seed)
-  groups = List.filled_by(rng.between(1, 5), _ => Group { count: 1, capacity: u32(rng.below(9)) })
-  var board = Board.new(Rules.new(groups, u32(rng.between(2, 3))))
+  capacities = List.filled_by(rng.between(1, 5), _ => rng.below(9))
+  var board = board_of(capacities, u32(rng.between(2, 3)))
   for _ in 0..80 {
     (from, to) = (random_end(board, edit rng), random_end(board, edit rng))
     dots = List.filled_by(max(rng.below(4) - 1, 0), _ => "{rng.below(board.dots.size) + 1}")

@@ -1,9 +1,9 @@
 import ./board { Move }
 import ./convert
-import ./rules { Group, Rules }
+import ./samples { board_of }
 
 test "a position has its board's regions and free connections" {
-  var board = Board.new(Rules.new([Group { count: 3, capacity: 4 }], 3))
+  var board = board_of([4, 4, 4])
   board.play(Move { from: 0, to: 0, left: [2] })
   expect Position.of_board(board) == convert.parse("ad.b|c.da", "2441")
 }

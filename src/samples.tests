@@ -1,8 +1,23 @@
 // Makes games and lands for the tests.
 import random
+import ./board { Board }
 import ./convert
 import ./model { Game }
 import ./position { Position }
+import ./rules { Capacity, Group, Rules }
+
+// A table of this many bytes has room to spare for the tests' games.
+pub const roomy = 1 << 20
+
+// Returns a board that has a dot of each capacity, and no curves.
+pub fn board_of(capacities: [Int], new_dot: Capacity = 3) -> Board {
+  Board.new(Rules.new(capacities.map(each => Group { count: 1, capacity: u32(each) }), new_dot))
+}
+
+// Returns the position at the start of a game whose dots all have one capacity.
+pub fn start_of(count: Int, capacity: Int) -> Position {
+  convert.of_game(model.start(List.filled(count, capacity), 3))
+}
 
 // Starts with up to six dots of mixed capacities, and plays at random until there are at most
 // `max_free` free connections in reach.

@@ -1,13 +1,7 @@
 import ./convert
 import ./model
 import ./reference { Reference }
-import ./samples
-
-const roomy = 1 << 20
-
-fn start_of(count: Int, capacity: Int) -> Position {
-  convert.of_game(model.start(List.filled(count, capacity), 3))
-}
+import ./samples { roomy, start_of }
 
 // Applegate, Jacobson and Sleator, "Computer Analysis of Sprouts" (1991), give the winners. Lemoine
 // and Viennot, "Computer analysis of Sprouts with nimbers" (2010), found that each win has the

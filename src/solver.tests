@@ -1,13 +1,7 @@
 import ./convert
 import ./model
 import ./reference { Reference }
-import ./samples
-
-const roomy = 1 << 20
-
-fn start_of(count: Int, capacity: Int) -> Position {
-  convert.of_game(model.start(List.filled(count, capacity), 3))
-}
+import ./samples { roomy, start_of }
 
 test "the published values of Sprouts" {
   var solver = Solver.new(3, roomy, :normal)

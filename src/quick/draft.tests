@@ -1,6 +1,6 @@
 import /src/convert
 import /src/reference { Reference }
-import /src/samples
+import /src/samples { roomy }
 import ./examples
 
 // Dots are named in the order of their first places, and a pendant is in capitals.
@@ -59,7 +59,7 @@ test "simplifying keeps the model's value" (seed: u64) {
 
 test "simplifying keeps the plain search's value" (seed: u64) {
   game = samples.random_game(seed, max_free: 11)
-  var plain = Reference.new(u32(game.new_dot), 1 << 20)
+  var plain = Reference.new(u32(game.new_dot), roomy)
   for land in convert.lands(convert.of_game(game)) {
     outcome = examples.simplified(examples.cells_of(land), game.new_dot)
     expect examples.plain_value(outcome, edit plain) == plain.value(land)

@@ -1,12 +1,13 @@
 // Lands that are as large as the quick search allows, and a plain way to compare what comes of
 // them.
 import random
-import /src/board { Board, Move }
+import /src/board { Move }
 import /src/canonical { Canonizer }
 import /src/convert
 import /src/model { Region }
 import /src/position { Position }
-import /src/rules { Capacity, Group, Rules }
+import /src/rules { Capacity }
+import /src/samples
 import ./cells
 
 fn fits(land: Position) -> Bool {
@@ -18,8 +19,8 @@ fn fits(land: Position) -> Bool {
 // Tries moves at random, and makes those that give the largest land more places or fewer
 // boundaries, within the limits. Most boundaries are joined first, since each one doubles the ways
 // to cut its region.
-pub fn grown(seed: u64, dots: Group, new_dot: Capacity) -> Position {
-  var rng = random.new(seed), board = Board.new(Rules.new([dots], new_dot))
+pub fn grown(seed: u64, capacities: [Int], new_dot: Capacity) -> Position {
+  var rng = random.new(seed), board = samples.board_of(capacities, new_dot)
   var largest = Position.of_board(board)
   for _ in 0..1000 {
     from = rng.below(board.places.size)

@@ -2,8 +2,7 @@ import /src/convert
 import /src/moves { Mover }
 import /src/position { Position }
 import /src/reference { Reference }
-import /src/rules { Group }
-import /src/samples
+import /src/samples { roomy }
 import ./examples
 import ./large_lands { Folded }
 import ./strings
@@ -34,7 +33,7 @@ test move_count {
 
 test "a land's moves lead to the same values as the model's" (seed: u64, max_free: u8) {
   (lands, new_dot) = examples.random_lands(seed, max_free: 6 + Int(max_free) % 7)
-  var plain = Reference.new(Capacity(new_dot), 1 << 20)
+  var plain = Reference.new(Capacity(new_dot), roomy)
   for land in lands {
     found = outcomes(land, new_dot).map(outcome => examples.plain_value(outcome, edit plain))
     expected = convert.to_game(examples.position_of(land), new_dot)
@@ -90,7 +89,7 @@ test "a land's moves lead to the same positions as the plain search's" (seed: u6
 
 test "so do the moves of a large land" {
   (count, capacity, new_dot) = each((63, 12, 2), (30, 4, 3), (40, 3, 3), (20, 8, 3))
-  dots = Group { count: u32(count), capacity: u32(capacity) }
+  dots = List.filled(count, capacity)
   land = large_lands.grown(each(1, 2, 3), dots, Capacity(new_dot))
   expect land.places.size >= 70
   expect_plain_moves(land, new_dot)
