@@ -69,21 +69,37 @@ test "the winning moves are those that the model says win" (seed: u64) {
   expect winning_moves(board, edit solver) == expected
 }
 
-test "whoever follows the advice draws the last curve" (seed: u64) {
-  var rng = random.new(seed), board = board_by_listed_moves(seed, 12)
-  var solver = Solver.new(board.new_dot, roomy, :normal)
-  var is_winners_turn = not solver.is_lost(Position.of_board(board))
-  while not game_of(Position.of_board(board), board).successors().is_empty() {
-    expect not board.is_over()
-    advised = winning_move(board, edit solver)
-    expect (advised is not none) == is_winners_turn
-    board.play(
-      advised else rng.choice(distinct_moves(board, :normal).0) else panic("there's a move")
-    )
-    is_winners_turn = not is_winners_turn
-  }
+test "in misère play, the winning moves are the model's, one for each sum of lands" (seed: u64) {
+  board = board_by_listed_moves(seed, 7)
+  var solver = Solver.new(board.new_dot, roomy, :misere), known = Map<Game, Int>()
+  lost = game_of(Position.of_board(board), board)
+    .successors()
+    .filter(next => next.live_value(edit known, is_misere: true) == 0)
+  expected = convert.sums_of(lost.map(convert.of_game), :misere)
 
-  expect board.is_over() and not is_winners_turn
+  moves = winning_moves(board, edit solver)
+  expect convert.sums_of(moves.map(move => position_after(board, move)), :misere) == expected
+  expect moves.size == expected.size
+  one = winning_move(board, edit solver)
+  expect if one is some(move) { moves.has(move) } else { moves.is_empty() }
+}
+
+test "whoever follows the advice draws the last curve, or in misère play doesn't" (seed: u64) {
+  for ending in Ending.all {
+    var rng = random.new(seed), board = board_by_listed_moves(seed, 12)
+    var solver = Solver.new(board.new_dot, roomy, ending)
+    var is_winners_turn = not solver.is_lost(Position.of_board(board))
+    while not game_of(Position.of_board(board), board).successors().is_empty() {
+      expect not board.is_over()
+      advised = winning_move(board, edit solver)
+      expect (advised is not none) == is_winners_turn
+      moves = distinct_moves(board, ending).0
+      board.play(advised else rng.choice(moves) else panic("there's a move"))
+      is_winners_turn = not is_winners_turn
+    }
+
+    expect board.is_over() and is_winners_turn == (ending == :misere)
+  }
 }
 
 // Random curves on a few dots, which leave at most one live boundary in the first region.
@@ -156,37 +172,6 @@ test "a boundary isn't taken for its mirror image" {
 
   expect branches.kinds_in(board, 0).map(kind => kind.size) == [2, 1]
   expect_model_moves(board)
-}
-
-test "in misère play, the winning moves are the model's, one for each sum of lands" (seed: u64) {
-  board = board_by_listed_moves(seed, 7)
-  var solver = Solver.new(board.new_dot, roomy, :misere), known = Map<Game, Int>()
-  lost = game_of(Position.of_board(board), board)
-    .successors()
-    .filter(next => next.live_value(edit known, is_misere: true) == 0)
-  expected = convert.sums_of(lost.map(convert.of_game), :misere)
-
-  moves = winning_moves(board, edit solver)
-  expect convert.sums_of(moves.map(move => position_after(board, move)), :misere) == expected
-  expect moves.size == expected.size
-  one = winning_move(board, edit solver)
-  expect if one is some(move) { moves.has(move) } else { moves.is_empty() }
-}
-
-test "in misère play, whoever follows the advice never draws the last curve" (seed: u64) {
-  var rng = random.new(seed), board = board_by_listed_moves(seed, 12)
-  var solver = Solver.new(board.new_dot, roomy, :misere)
-  var is_winners_turn = not solver.is_lost(Position.of_board(board))
-  while not game_of(Position.of_board(board), board).successors().is_empty() {
-    expect not board.is_over()
-    advised = winning_move(board, edit solver)
-    expect (advised is not none) == is_winners_turn
-    moves = distinct_moves(board, :misere).0
-    board.play(advised else rng.choice(moves) else panic("there's a move"))
-    is_winners_turn = not is_winners_turn
-  }
-
-  expect board.is_over() and is_winners_turn
 }
 
 fn after(board: Board, text: Str) -> Position {

@@ -1,5 +1,5 @@
 import ./convert
-import ./model
+import ./samples
 import ./sums { Collector }
 
 fn joined_alone(position: Position, new_dot: Int) -> Sums {
@@ -35,11 +35,10 @@ test joined_text {
   "a", "3", 3         => "*1"
 }
 
-// Each digit is a starting dot.
 test "joining keeps the model's misère value, in every position of these games" {
   set_time_limit(120s)
   (dots, new_dot) = each(("333", 3), ("1234", 3), ("2334", 2))
-  start = model.start(dots.bytes.map(digit => Int(digit - '0')), new_dot)
+  start = samples.game_of_digits(dots, new_dot)
   var known = start.all_values(is_misere: true)
   for game, value in copy known {
     sums = joined_alone(convert.of_game(game), new_dot)

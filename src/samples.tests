@@ -19,6 +19,11 @@ pub fn start_of(count: Int, capacity: Int) -> Position {
   convert.of_game(model.start(List.filled(count, capacity), 3))
 }
 
+// Returns the start of a game in which each digit is a dot's capacity.
+pub fn game_of_digits(digits: Str, new_dot: Int) -> Game {
+  model.start(digits.bytes.map(digit => Int(digit - '0')), new_dot)
+}
+
 // Starts with up to six dots of mixed capacities, and plays at random until there are at most
 // `max_free` free connections in reach.
 pub fn random_game(seed: u64, max_free: Int) -> Game {

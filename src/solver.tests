@@ -9,10 +9,12 @@ test "the published values of Sprouts" {
   expect solver.engine is :quick(_)
 }
 
-test "the solver finds the model's value" (seed: u64) {
+test "the solver finds the model's value, for each ending" (seed: u64) {
   game = samples.random_game(seed, max_free: 6)
-  var solver = Solver.new(Capacity(game.new_dot), roomy, :normal)
-  expect solver.value(convert.of_game(game)) == game.value()
+  for ending in Ending.all {
+    var solver = Solver.new(Capacity(game.new_dot), roomy, ending)
+    expect solver.value(convert.of_game(game)) == game.value(is_misere: ending == :misere)
+  }
 }
 
 test "the solver finds the plain search's value" (seed: u64, max_free: u8) {
@@ -22,18 +24,29 @@ test "the solver finds the plain search's value" (seed: u64, max_free: u8) {
   expect solver.value(convert.of_game(game)) == plain.value(convert.of_game(game))
 }
 
-test "a value is the least that none of the model's moves leads to" (seed: u64, max_free: u8) {
+test "a value follows from those that the model's moves lead to, for each ending" (
+  seed: u64,
+  max_free: u8,
+) {
   game = samples.random_game(seed, max_free: 7 + Int(max_free) % 6)
-  var solver = Solver.new(Capacity(game.new_dot), roomy, :normal)
-  values = game.successors().map(next => solver.value(convert.of_game(next)))
-  expect solver.value(convert.of_game(game)) == model.least_missing(values)
+  for ending in Ending.all {
+    var solver = Solver.new(Capacity(game.new_dot), roomy, ending)
+    values = game.successors().map(next => solver.value(convert.of_game(next)))
+    expected = model.value_before(values, is_misere: ending == :misere)
+    expect solver.value(convert.of_game(game)) == expected
+  }
 }
 
-test "a table that forgets gives the same value" (seed: u64) {
-  game = samples.random_game(seed, max_free: 10)
-  var solver = Solver.new(Capacity(game.new_dot), roomy, :normal)
-  var forgetful = Solver.new(Capacity(game.new_dot), each(64, 512), :normal)
-  expect forgetful.value(convert.of_game(game)) == solver.value(convert.of_game(game))
+test "a table that forgets gives the same value, for each ending" (seed: u64) {
+  set_time_limit(120s)
+  limit = each(64, 512)
+  for ending in Ending.all {
+    game = samples.random_game(seed, max_free: if ending == :misere { 8 } else { 10 })
+    var solver = Solver.new(Capacity(game.new_dot), roomy, ending)
+    var forgetful = Solver.new(Capacity(game.new_dot), limit, ending)
+    expect forgetful.value(convert.of_game(game)) == solver.value(convert.of_game(game))
+    expect forgetful.stats().bytes <= limit
+  }
 }
 
 test "the plain search takes over when there are too many dots" {
@@ -127,7 +140,7 @@ test "a ring of dots with dead ends has the value that its moves give it" {
   expect solver.engine is :quick(_)
 }
 
-// Each digit is a starting dot. There are about 70,000 positions in all, with up to 12 free
+// There are about 70,000 positions in all, with up to 12 free
 // connections.
 test "every position of these games has the model's value, in both searches" {
   set_time_limit(120s)
@@ -143,7 +156,7 @@ test "every position of these games has the model's value, in both searches" {
   )
   var solver = Solver.new(Capacity(new_dot), roomy, :normal)
   var plain = Reference.new(Capacity(new_dot), roomy)
-  for game, value in model.start(dots.bytes.map(digit => Int(digit - '0')), new_dot).all_values() {
+  for game, value in samples.game_of_digits(dots, new_dot).all_values() {
     position = convert.of_game(game)
     expect solver.value(position) == value and plain.value(position) == value
   }
@@ -161,29 +174,6 @@ test "a row of dots with dead ends has the published winner of misère Kayles" {
   expect counts.filter(count => solver.is_lost(row_of(count, 1))) == [1, 4, 9, 12, 20]
 }
 
-test "the solver finds the model's misère value" (seed: u64) {
-  game = samples.random_game(seed, max_free: 6)
-  var solver = Solver.new(Capacity(game.new_dot), roomy, :misere)
-  expect solver.value(convert.of_game(game)) == game.value(is_misere: true)
-}
-
-test "a misère value follows from those that the model's moves lead to" (seed: u64, max_free: u8) {
-  game = samples.random_game(seed, max_free: 7 + Int(max_free) % 6)
-  var solver = Solver.new(Capacity(game.new_dot), roomy, :misere)
-  values = game.successors().map(next => solver.value(convert.of_game(next)))
-  expect solver.value(convert.of_game(game)) == model.value_before(values, is_misere: true)
-}
-
-test "a table that forgets gives the same misère value" (seed: u64) {
-  set_time_limit(120s)
-  game = samples.random_game(seed, max_free: 8)
-  limit = each(64, 512)
-  var solver = Solver.new(Capacity(game.new_dot), roomy, :misere)
-  var forgetful = Solver.new(Capacity(game.new_dot), limit, :misere)
-  expect forgetful.value(convert.of_game(game)) == solver.value(convert.of_game(game))
-  expect forgetful.stats().bytes <= limit
-}
-
 test "misère play has no limit on dots or their capacities" {
   size = each(0, 1, 2, 3, 4, 64, 66)
   var solver = Solver.new(2, roomy, :misere)
@@ -194,7 +184,7 @@ test "misère play has no limit on dots or their capacities" {
 test "every position of these games has the model's misère value" {
   set_time_limit(120s)
   (dots, new_dot) = each(("1333", 3), ("55", 3), ("22222", 3), ("9", 3), ("3333", 2))
-  start = model.start(dots.bytes.map(digit => Int(digit - '0')), new_dot)
+  start = samples.game_of_digits(dots, new_dot)
   var solver = Solver.new(Capacity(new_dot), roomy, :misere)
   for game, value in start.all_values(is_misere: true) {
     expect solver.value(convert.of_game(game)) == value
