@@ -18,6 +18,8 @@ fn verdict(arguments: Str) -> Text {
   output(arguments).lines().split_where(line => line.starts_with("Packed:"))[1].join("\n")
 }
 
+// ---- Solving a game from its start ----
+
 test "a game is solved from its start" with scenarios {
   with_tool(() => {
     expect run_command("3x3").stdout == """
@@ -30,6 +32,48 @@ test "a game is solved from its start" with scenarios {
       """
   })
 }
+
+test "each dot can have its own capacity, even 0" with scenarios {
+  with_tool(() => {
+    expect output("0 1 2 4 --all --value") == """
+      Region 1: (1) (2) (3) (4)
+      Free connections: 1=0 2=1 3=2 4=4
+      Packed: bd4401
+      Player 1 is to move, and wins.
+      Winning moves: 2-4 3-3/4 4-4 4-4/3
+      Sprague-Grundy value: 2
+
+      """
+  })
+}
+
+test "a game with no move is lost" with scenarios {
+  with_tool(() => {
+    for dots in ["0x3", "0", "1", "5x0 1"] {
+      expect verdict("{dots} --all") == "Player 1 is to move, and player 2 wins."
+    }
+  })
+}
+
+test "a new dot's capacity changes the game" with scenarios {
+  with_tool(() => {
+    expect verdict("3") == "Player 1 is to move, and player 2 wins."
+    expect verdict("3 --new-dot 2") == "Player 1 is to move, and wins.\nWinning move: 1-1"
+  })
+}
+
+test "all the winning moves, the value and the table's size can be asked for" with scenarios {
+  with_tool(() => {
+    expect verdict("5x3 --all --value")
+      == "Player 1 is to move, and wins.\nWinning moves: 1-1/2,3\nSprague-Grundy value: 1"
+
+    // None of these six connections can be stranded, so any first move wins in three.
+    expect verdict("2 4 --new-dot 2 --all").ends_with("Winning moves: 1-2 1-1 2-2")
+    expect verdict("4 --stats").ends_with("Positions searched: 3. Table: 3 in 62 bytes.")
+  })
+}
+
+// ---- Following a game ----
 
 // This and the one above are README.md's first examples.
 test "a game is followed from the moves so far" with scenarios {
@@ -77,250 +121,22 @@ test "the players take turns" with scenarios {
   })
 }
 
-test "a game with no move is lost" with scenarios {
+test "new dots of capacity 2 are dead from the start" with scenarios {
   with_tool(() => {
-    for dots in ["0x3", "0", "1", "5x0 1"] {
-      expect verdict("{dots} --all") == "Player 1 is to move, and player 2 wins."
-    }
-  })
-}
-
-test "a new dot's capacity changes the game" with scenarios {
-  with_tool(() => {
-    expect verdict("3") == "Player 1 is to move, and player 2 wins."
-    expect verdict("3 --new-dot 2") == "Player 1 is to move, and wins.\nWinning move: 1-1"
-  })
-}
-
-test "all the winning moves, the value and the table's size can be asked for" with scenarios {
-  with_tool(() => {
-    expect verdict("5x3 --all --value")
-      == "Player 1 is to move, and wins.\nWinning moves: 1-1/2,3\nSprague-Grundy value: 1"
-
-    // None of these six connections can be stranded, so any first move wins in three.
-    expect verdict("2 4 --new-dot 2 --all").ends_with("Winning moves: 1-2 1-1 2-2")
-    expect verdict("4 --stats").ends_with("Positions searched: 3. Table: 3 in 62 bytes.")
-  })
-}
-
-// Each curve leaves a boundary with one free connection, so these two games are the same.
-test "a winning move is found among many boundaries that are alike" with scenarios {
-  with_tool(() => {
-    curves = List.filled_by(24, pair => "-p {2 * pair + 1}-{2 * pair + 2}").join(" ")
-    expect verdict("24x1 2") == "Player 1 is to move, and wins.\nWinning move: 25-25"
-    expect verdict("48x1 2 {curves}") == "Player 1 is to move, and wins.\nWinning move: 49-49"
-  })
-}
-
-// Dots 1 to 12 each have a loop, round a second loop, round a dot that's unlike the others.
-test "a game with many loops that differ only deep inside is solved" with scenarios {
-  with_tool(() => {
-    var game = "24x3 1 2 3 4 5 6 7 8 9 10 11 12 --new-dot 2"
-    for dot in 1..=12 {
-      (inner, center) = (dot + 12, dot + 24)
-      game.add(" -p {dot}-{dot}/{inner},{center} -p {inner}-{inner}/{center}")
-    }
-
-    expect verdict(game).starts_with("Player 1 is to move, and ")
-  })
-}
-
-// Each loop has a dot inside. The second game has too many dots for the quick search.
-test "a game with many loops that are alike is solved" with scenarios {
-  count = each(25, 32)
-  with_tool(() => {
-    loops = List.filled_by(count, dot => "-p {dot + 1}-{dot + 1}/{count + dot + 1}").join(" ")
-    expect verdict("{2 * count}x3 2 --new-dot 2 {loops}").contains("and wins.\nWinning move: ")
-  })
-}
-
-test "a bad move is refused, with its number" with scenarios {
-  with_tool(() => {
-    expect run_command("3 -p 1-1 -p 1.1-1.1")
-      == refusal("move 2, 1.1-1.1: a dot would have more curve ends than its capacity")
-    expect run_command("2 3 -p 1-2 -p 1-1")
-      == refusal("move 2, 1-1: a dot would have more curve ends than its capacity")
-    expect run_command("3x3 -p 1-1/2 -p 2-3")
-      == refusal("move 2, 2-3: those places aren't in one region, so the curve would cross another")
-    expect run_command("3 -p 1-2") == refusal("move 1, 1-2: there's no such dot")
-  })
-}
-
-test "bad starting rules are refused" with scenarios {
-  with_tool(() => {
-    expect run_command("2x3 --new-dot 4") == refusal(
-      "play could go on forever, since a new dot of capacity 4 or more can be joined to itself"
-    )
-    expect run_command("2x3 --new-dot 1")
-      == refusal("a new dot needs a capacity of at least 2, for the curve that it's on")
-    expect run_command("3x")
-      == refusal("3x: write dots as CAPACITY or COUNTxCAPACITY, with whole numbers below 2^32")
-    expect run_command("").exit_code == 2
-    expect run_command("3 --table 0").exit_code == 2
-  })
-}
-
-test "a game of too many dots is refused" with scenarios {
-  with_tool(() => {
-    too_many = refusal("a game can start with at most 1,000,000 dots")
-    expect run_command("999999x0 2x3") == too_many
-    expect run_command("1000001x0") == too_many
-    expect run_command("4294967295x3") == too_many
-    expect run_command("4294967295x0 1") == too_many
-  })
-}
-
-test "too many dots are refused after other bad rules, and before a bad move" with scenarios {
-  with_tool(() => {
-    expect run_command("1000001x0 3x") == run_command("3x")
-    expect run_command("1000001x0 --new-dot 4") == run_command("3 --new-dot 4")
-    expect run_command("1000001x0 --new-dot 1") == run_command("3 --new-dot 1")
-    expect run_command("1000001x0 -p nonsense") == run_command("1000002x0")
-  })
-}
-
-// The first is README.md's example.
-test "a misère game is solved from its start" with scenarios {
-  with_tool(() => {
-    expect output("3x3 --misere --value") == """
-      Region 1: (1) (2) (3)
-      Free connections: 1=3 2=3 3=3
-      Packed: dd5a03
-      The last curve loses.
-      Player 1 is to move, and player 2 wins.
-      Misere value: 0
-
-      """
-
-    expect output("6x3 --misere --all") == """
-      Region 1: (1) (2) (3) (4) (5) (6)
-      Free connections: 1=3 2=3 3=3 4=3 5=3 6=3
-      Packed: 696badb506
-      The last curve loses.
-      Player 1 is to move, and wins.
-      Winning moves: 1-1 1-1/2 1-1/2,3
-
-      """
-  })
-}
-
-test "a misère game can have any capacities" with scenarios {
-  with_tool(() => {
-    expect output("2x4 -p 1-1 --misere") == """
-      Region 1: (1.1 3.2) (2)
-      Region 2: (3.1 1.2)
-      Free connections: 1=2 2=4 3=1
-      Packed: aaa99412
-      The last curve loses.
+    expect output("4x1 4 --new-dot 2 -p 5-5/1,2 --value") == """
+      Region 1: (3) (4) (5.1 6.2)
+      Region 2: (1) (2) (6.1 5.2)
+      Free connections: 1=1 2=1 3=1 4=1 5=2 6=0
+      Packed: 72adf236
       Player 2 is to move, and wins.
-      Winning move: 1.1-1.1
-
-      """
-
-    expect output("2x4 2 --new-dot 2 --misere --all --value") == """
-      Region 1: (1) (2) (3)
-      Free connections: 1=4 2=4 3=2
-      Packed: 9d4814
-      The last curve loses.
-      Player 1 is to move, and player 2 wins.
-      Misere value: 0
+      Winning move: 5.1-5.1
+      Sprague-Grundy value: 3
 
       """
   })
 }
 
-test "in misère play, equal lands are each listed" with scenarios {
-  with_tool(() => {
-    expect output("2x4 3 -p 3-3/2 -p 2-4.1 -p 1-3.1 --misere --all --value") == """
-      Region 1: (1 6.1 3.3 4.2 3.1 6.2)
-      Region 2: (2 5.1 4.3 3.2 4.1 5.2)
-      Free connections: 1=3 2=3 3=0 4=0 5=1 6=1
-      Packed: 2b03 + 2b03
-      The last curve loses.
-      Player 2 is to move, and wins.
-      Winning moves: 1-6.1
-      Misere value: 1
-
-      """
-  })
-}
-
-test "a misère position of several lands is solved as a whole" with scenarios {
-  with_tool(() => {
-    game = "3x3 2x2 -p 1-1/2,3 -p 4-4/5 -p 5-7.1"
-    expect output("{game} --misere --value --table 1") == """
-      Region 1: (1.1 6.2) (4.1 7.2)
-      Region 2: (2) (3) (6.1 1.2)
-      Region 3: (5 8.1 7.3 4.2 7.1 8.2)
-      Free connections: 1=1 2=3 3=3 4=0 5=1 6=1 7=0 8=1
-      Packed: ab00 + b276965502
-      The last curve loses.
-      Player 2 is to move, and player 1 wins.
-      Misere value: 0
-
-      """
-
-    longer = "3x3 2x2 -p 3-3/1 -p 5-5/4 -p 1-3.2 -p 2-7.2 -p 2-9.1/6 -p 1-1"
-    expect output("{longer} --misere --all") == """
-      Region 1: (9.1 10.2 2.2)
-      Region 2: (1.1 11.2 1.2 8.1 3.3 6.1 3.2 8.2)
-      Region 3: (4) (7.1 5.2)
-      Region 4: (2.1 10.1 9.3 7.3 5.1 7.2 9.2) (3.1 6.2)
-      Region 5: (11.1 1.3)
-      Free connections: 1=0 2=1 3=0 4=2 5=0 6=1 7=0 8=1 9=0 10=1 11=1
-      Packed: 17 + aedd71ba02
-      The last curve loses.
-      Player 1 is to move, and wins.
-      Winning moves: 10.2-2.2 11.2-8.1 11.2-6.1 8.1-6.1 4-4 2.1-6.2 2.1-10.1
-
-      """
-  })
-}
-
-test "in misère play, a player with no move has won" with scenarios {
-  with_tool(() => {
-    expect output("3 -p 1-1 -p 1.1-2.2 --misere --all --value") == """
-      Region 1: (2.2 3.2 1.3)
-      Region 2: (2.1 1.2)
-      Region 3: (1.1 3.1 2.3)
-      Free connections: 1=0 2=0 3=1
-      Packed: nothing
-      The last curve loses.
-      Player 1 is to move, and wins.
-      No move is left.
-      Misere value: 1
-
-      """
-  })
-}
-
-test "a misère game with no first move is won" with scenarios {
-  with_tool(() => {
-    for game in ["0x3", "0", "1 --all", "5x0 1"] {
-      expect verdict("{game} --misere")
-        == "The last curve loses.\nPlayer 1 is to move, and wins.\nNo move is left."
-    }
-  })
-}
-
-// Each side of the loop has one move, so normal play calls this position nothing.
-test "in misère play, two equal lands still have a move" with scenarios {
-  with_tool(() => {
-    game = "3x2 --new-dot 2 -p 1-1/2"
-    expect output(game).contains("Packed: nothing")
-    expect verdict("{game} --misere --all")
-      == "The last curve loses.\nPlayer 2 is to move, and wins.\nWinning moves: 3-3"
-  })
-}
-
-test "misère play has the same refusals" with scenarios {
-  with_tool(() => {
-    for game in ["3 -p 1-2", "2x3 --new-dot 4", "3x"] {
-      result = run_command("{game} --misere")
-      expect result.exit_code == 2 and result == run_command(game)
-    }
-  })
-}
+// ---- Moves by their dots alone ----
 
 test "a move can be given by its dots alone" with scenarios {
   with_tool(() => {
@@ -373,16 +189,18 @@ test "a move can have one bare dot and one place number" with scenarios {
   })
 }
 
-test "a move is refused if no choice of places is legal" with scenarios {
+// This is README.md's example.
+test "a game is followed and advised by dots alone" with scenarios {
   with_tool(() => {
-    for move in ["1-1", "1.1-4/2", "2-4/3"] {
-      expect run_command("3x3 -p 1-1/2 -p {move}")
-        == refusal("move 2, {move}: no choice of places makes that move legal")
-    }
+    expect output("3x3 -p 1-1/2 -p 1-2 --all --short") == """
+      Region 1: (1.1 4.2) (3)
+      Region 2: (2 5.2 1.3 4.1 1.2 5.1)
+      Free connections: 1=0 2=2 3=3 4=1 5=1
+      Packed: d2b3a449
+      Player 1 is to move, and wins.
+      Winning moves: 4-3 3-3 2-2 2-5 2-4 5-4
 
-    expect run_command("3x3 -p 1-1/2 -p 1-5") == refusal("move 2, 1-5: there's no such dot")
-    expect run_command("3x3 -p 1-1/2 -p 1-4.3")
-      == refusal("move 2, 1-4.3: that dot has no such place")
+      """
   })
 }
 
@@ -469,49 +287,143 @@ test "--short changes no other line" with scenarios {
   })
 }
 
-// This is README.md's example.
-test "a game is followed and advised by dots alone" with scenarios {
+// ---- Misère play ----
+
+// The first is README.md's example.
+test "a misère game is solved from its start" with scenarios {
   with_tool(() => {
-    expect output("3x3 -p 1-1/2 -p 1-2 --all --short") == """
-      Region 1: (1.1 4.2) (3)
-      Region 2: (2 5.2 1.3 4.1 1.2 5.1)
-      Free connections: 1=0 2=2 3=3 4=1 5=1
-      Packed: d2b3a449
+    expect output("3x3 --misere --value") == """
+      Region 1: (1) (2) (3)
+      Free connections: 1=3 2=3 3=3
+      Packed: dd5a03
+      The last curve loses.
+      Player 1 is to move, and player 2 wins.
+      Misere value: 0
+
+      """
+
+    expect output("6x3 --misere --all") == """
+      Region 1: (1) (2) (3) (4) (5) (6)
+      Free connections: 1=3 2=3 3=3 4=3 5=3 6=3
+      Packed: 696badb506
+      The last curve loses.
       Player 1 is to move, and wins.
-      Winning moves: 4-3 3-3 2-2 2-5 2-4 5-4
+      Winning moves: 1-1 1-1/2 1-1/2,3
 
       """
   })
 }
 
-test "each dot can have its own capacity, even 0" with scenarios {
+test "a misère game can have any capacities" with scenarios {
   with_tool(() => {
-    expect output("0 1 2 4 --all --value") == """
-      Region 1: (1) (2) (3) (4)
-      Free connections: 1=0 2=1 3=2 4=4
-      Packed: bd4401
-      Player 1 is to move, and wins.
-      Winning moves: 2-4 3-3/4 4-4 4-4/3
-      Sprague-Grundy value: 2
-
-      """
-  })
-}
-
-test "new dots of capacity 2 are dead from the start" with scenarios {
-  with_tool(() => {
-    expect output("4x1 4 --new-dot 2 -p 5-5/1,2 --value") == """
-      Region 1: (3) (4) (5.1 6.2)
-      Region 2: (1) (2) (6.1 5.2)
-      Free connections: 1=1 2=1 3=1 4=1 5=2 6=0
-      Packed: 72adf236
+    expect output("2x4 -p 1-1 --misere") == """
+      Region 1: (1.1 3.2) (2)
+      Region 2: (3.1 1.2)
+      Free connections: 1=2 2=4 3=1
+      Packed: aaa99412
+      The last curve loses.
       Player 2 is to move, and wins.
-      Winning move: 5.1-5.1
-      Sprague-Grundy value: 3
+      Winning move: 1.1-1.1
+
+      """
+
+    expect output("2x4 2 --new-dot 2 --misere --all --value") == """
+      Region 1: (1) (2) (3)
+      Free connections: 1=4 2=4 3=2
+      Packed: 9d4814
+      The last curve loses.
+      Player 1 is to move, and player 2 wins.
+      Misere value: 0
 
       """
   })
 }
+
+test "in misère play, equal lands are each listed" with scenarios {
+  with_tool(() => {
+    expect output("2x4 3 -p 3-3/2 -p 2-4.1 -p 1-3.1 --misere --all --value") == """
+      Region 1: (1 6.1 3.3 4.2 3.1 6.2)
+      Region 2: (2 5.1 4.3 3.2 4.1 5.2)
+      Free connections: 1=3 2=3 3=0 4=0 5=1 6=1
+      Packed: 2b03 + 2b03
+      The last curve loses.
+      Player 2 is to move, and wins.
+      Winning moves: 1-6.1
+      Misere value: 1
+
+      """
+  })
+}
+
+// Each side of the loop has one move, so normal play calls this position nothing.
+test "in misère play, two equal lands still have a move" with scenarios {
+  with_tool(() => {
+    game = "3x2 --new-dot 2 -p 1-1/2"
+    expect output(game).contains("Packed: nothing")
+    expect verdict("{game} --misere --all")
+      == "The last curve loses.\nPlayer 2 is to move, and wins.\nWinning moves: 3-3"
+  })
+}
+
+test "a misère position of several lands is solved as a whole" with scenarios {
+  with_tool(() => {
+    game = "3x3 2x2 -p 1-1/2,3 -p 4-4/5 -p 5-7.1"
+    expect output("{game} --misere --value --table 1") == """
+      Region 1: (1.1 6.2) (4.1 7.2)
+      Region 2: (2) (3) (6.1 1.2)
+      Region 3: (5 8.1 7.3 4.2 7.1 8.2)
+      Free connections: 1=1 2=3 3=3 4=0 5=1 6=1 7=0 8=1
+      Packed: ab00 + b276965502
+      The last curve loses.
+      Player 2 is to move, and player 1 wins.
+      Misere value: 0
+
+      """
+
+    longer = "3x3 2x2 -p 3-3/1 -p 5-5/4 -p 1-3.2 -p 2-7.2 -p 2-9.1/6 -p 1-1"
+    expect output("{longer} --misere --all") == """
+      Region 1: (9.1 10.2 2.2)
+      Region 2: (1.1 11.2 1.2 8.1 3.3 6.1 3.2 8.2)
+      Region 3: (4) (7.1 5.2)
+      Region 4: (2.1 10.1 9.3 7.3 5.1 7.2 9.2) (3.1 6.2)
+      Region 5: (11.1 1.3)
+      Free connections: 1=0 2=1 3=0 4=2 5=0 6=1 7=0 8=1 9=0 10=1 11=1
+      Packed: 17 + aedd71ba02
+      The last curve loses.
+      Player 1 is to move, and wins.
+      Winning moves: 10.2-2.2 11.2-8.1 11.2-6.1 8.1-6.1 4-4 2.1-6.2 2.1-10.1
+
+      """
+  })
+}
+
+test "in misère play, a player with no move has won" with scenarios {
+  with_tool(() => {
+    expect output("3 -p 1-1 -p 1.1-2.2 --misere --all --value") == """
+      Region 1: (2.2 3.2 1.3)
+      Region 2: (2.1 1.2)
+      Region 3: (1.1 3.1 2.3)
+      Free connections: 1=0 2=0 3=1
+      Packed: nothing
+      The last curve loses.
+      Player 1 is to move, and wins.
+      No move is left.
+      Misere value: 1
+
+      """
+  })
+}
+
+test "a misère game with no first move is won" with scenarios {
+  with_tool(() => {
+    for game in ["0x3", "0", "1 --all", "5x0 1"] {
+      expect verdict("{game} --misere")
+        == "The last curve loses.\nPlayer 1 is to move, and wins.\nNo move is left."
+    }
+  })
+}
+
+// ---- Boards with many copies of a drawing ----
 
 test "a board with four copies of a drawing is packed and solved" with scenarios {
   with_tool(() => {
@@ -538,5 +450,105 @@ test "a board with four copies of a drawing is packed and solved" with scenarios
       Sprague-Grundy value: 0
 
       """
+  })
+}
+
+// Each curve leaves a boundary with one free connection, so these two games are the same.
+test "a winning move is found among many boundaries that are alike" with scenarios {
+  with_tool(() => {
+    curves = List.filled_by(24, pair => "-p {2 * pair + 1}-{2 * pair + 2}").join(" ")
+    expect verdict("24x1 2") == "Player 1 is to move, and wins.\nWinning move: 25-25"
+    expect verdict("48x1 2 {curves}") == "Player 1 is to move, and wins.\nWinning move: 49-49"
+  })
+}
+
+// Each loop has a dot inside. The second game has too many dots for the quick search.
+test "a game with many loops that are alike is solved" with scenarios {
+  count = each(25, 32)
+  with_tool(() => {
+    loops = List.filled_by(count, dot => "-p {dot + 1}-{dot + 1}/{count + dot + 1}").join(" ")
+    expect verdict("{2 * count}x3 2 --new-dot 2 {loops}").contains("and wins.\nWinning move: ")
+  })
+}
+
+// Dots 1 to 12 each have a loop, round a second loop, round a dot that's unlike the others.
+test "a game with many loops that differ only deep inside is solved" with scenarios {
+  with_tool(() => {
+    var game = "24x3 1 2 3 4 5 6 7 8 9 10 11 12 --new-dot 2"
+    for dot in 1..=12 {
+      (inner, center) = (dot + 12, dot + 24)
+      game.add(" -p {dot}-{dot}/{inner},{center} -p {inner}-{inner}/{center}")
+    }
+
+    expect verdict(game).starts_with("Player 1 is to move, and ")
+  })
+}
+
+// ---- Refusals ----
+
+test "bad starting rules are refused" with scenarios {
+  with_tool(() => {
+    expect run_command("2x3 --new-dot 4") == refusal(
+      "play could go on forever, since a new dot of capacity 4 or more can be joined to itself"
+    )
+    expect run_command("2x3 --new-dot 1")
+      == refusal("a new dot needs a capacity of at least 2, for the curve that it's on")
+    expect run_command("3x")
+      == refusal("3x: write dots as CAPACITY or COUNTxCAPACITY, with whole numbers below 2^32")
+    expect run_command("").exit_code == 2
+    expect run_command("3 --table 0").exit_code == 2
+  })
+}
+
+test "a game of too many dots is refused" with scenarios {
+  with_tool(() => {
+    too_many = refusal("a game can start with at most 1,000,000 dots")
+    expect run_command("999999x0 2x3") == too_many
+    expect run_command("1000001x0") == too_many
+    expect run_command("4294967295x3") == too_many
+    expect run_command("4294967295x0 1") == too_many
+  })
+}
+
+test "too many dots are refused after other bad rules, and before a bad move" with scenarios {
+  with_tool(() => {
+    expect run_command("1000001x0 3x") == run_command("3x")
+    expect run_command("1000001x0 --new-dot 4") == run_command("3 --new-dot 4")
+    expect run_command("1000001x0 --new-dot 1") == run_command("3 --new-dot 1")
+    expect run_command("1000001x0 -p nonsense") == run_command("1000002x0")
+  })
+}
+
+test "a bad move is refused, with its number" with scenarios {
+  with_tool(() => {
+    expect run_command("3 -p 1-1 -p 1.1-1.1")
+      == refusal("move 2, 1.1-1.1: a dot would have more curve ends than its capacity")
+    expect run_command("2 3 -p 1-2 -p 1-1")
+      == refusal("move 2, 1-1: a dot would have more curve ends than its capacity")
+    expect run_command("3x3 -p 1-1/2 -p 2-3")
+      == refusal("move 2, 2-3: those places aren't in one region, so the curve would cross another")
+    expect run_command("3 -p 1-2") == refusal("move 1, 1-2: there's no such dot")
+  })
+}
+
+test "a move is refused if no choice of places is legal" with scenarios {
+  with_tool(() => {
+    for move in ["1-1", "1.1-4/2", "2-4/3"] {
+      expect run_command("3x3 -p 1-1/2 -p {move}")
+        == refusal("move 2, {move}: no choice of places makes that move legal")
+    }
+
+    expect run_command("3x3 -p 1-1/2 -p 1-5") == refusal("move 2, 1-5: there's no such dot")
+    expect run_command("3x3 -p 1-1/2 -p 1-4.3")
+      == refusal("move 2, 1-4.3: that dot has no such place")
+  })
+}
+
+test "misère play has the same refusals" with scenarios {
+  with_tool(() => {
+    for game in ["3 -p 1-2", "2x3 --new-dot 4", "3x"] {
+      result = run_command("{game} --misere")
+      expect result.exit_code == 2 and result == run_command(game)
+    }
   })
 }
