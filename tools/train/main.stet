@@ -1,5 +1,5 @@
 // Trains the network that steers the search. This doesn't reproduce the supplied weights, so read
-// the warning in README.md before you replace them.
+// the warning in SEARCHES.md before you replace them.
 import cli
 import io
 import parallel
