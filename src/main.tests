@@ -18,6 +18,20 @@ fn verdict(arguments: Str) -> Text {
   output(arguments).lines().split_where(line => line.starts_with("Packed:"))[1].join("\n")
 }
 
+const readme: [u8] = embed "../README.md"
+
+test "README.md's examples run as shown" with scenarios {
+  text = readme.utf8_lossy()
+  examples = text.split_text("\n\n").filter_map(block => block.strip_prefix("    $ tmp/curves "))
+  expect examples.size == text.count("$ tmp/curves") and not examples.is_empty()
+  with_tool(() => {
+    for example in examples {
+      lines = example.lines().map(line => line.trim())
+      expect output(lines[0]) == "{lines[1..].join("\n")}\n"
+    }
+  })
+}
+
 // ---- Solving a game from its start ----
 
 test "a game is solved from its start" with scenarios {
@@ -75,7 +89,6 @@ test "all the winning moves, the value and the table's size can be asked for" wi
 
 // ---- Following a game ----
 
-// This and the one above are README.md's first examples.
 test "a game is followed from the moves so far" with scenarios {
   with_tool(() => {
     expect run_command("3x3 --play 1-1/2 --play 2-2").stdout == """
@@ -189,7 +202,6 @@ test "a move can have one bare dot and one place number" with scenarios {
   })
 }
 
-// This is README.md's example.
 test "a game is followed and advised by dots alone" with scenarios {
   with_tool(() => {
     expect output("3x3 -p 1-1/2 -p 1-2 --all --short") == """
@@ -289,7 +301,6 @@ test "--short changes no other line" with scenarios {
 
 // ---- Misère play ----
 
-// The first is README.md's example.
 test "a misère game is solved from its start" with scenarios {
   with_tool(() => {
     expect output("3x3 --misere --value") == """
